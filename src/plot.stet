@@ -1,0 +1,126 @@
+// What can happen in a tale, which question each event raises, and which ones it answers.
+import ./cast { Character }
+
+// Where an event has two characters, the first one acts and the second is acted on.
+pub type Event =
+  | theft(victim: Character)
+  | disguise(followed: Character)
+  | peril(Character)
+  | vow(Character, Character)
+  | love(Character, Character)
+  | betray(Character, Character)
+  | arrest(thief: Character, victim: Character)
+  | unmask(stranger: Character, followed: Character)
+  | rescue(Character, Character)
+  | escape(Character)
+  | death(Character)
+  | wed(Character, Character)
+  | spurn(Character, Character)
+  | revenge(Character, Character)
+  | forgive(Character, Character)
+  | clue(suspect: Character)
+  | remind(Question)
+  | stall
+
+pub type Question =
+  | thief(victim: Character)         // Who robbed the victim?
+  | stranger(followed: Character)    // Who is behind the mask?
+  | survival(Character, Danger)      // Will they get out alive?
+  | loyalty(Character, Character)    // Will the first keep a vow to save the second?
+  | courtship(Character, Character)  // Will the first marry the second?
+  | grudge(Character, Character)     // Will the first take revenge on the second?
+
+pub type Danger = mishap | gallows(robbed: Character) | trap(avenger: Character)
+pub type Answer = yes | no | it_was(Character)
+pub type Genre = mystery | danger | romance | honor
+
+pub fn Event.raises(self) -> Question? {
+  match self {
+    :theft(victim) => :thief(victim)
+    :disguise(followed) => :stranger(followed)
+    :peril(who) => :survival(who, :mishap)
+    :vow(maker, ward) => :loyalty(maker, ward)
+    :love(suitor, beloved) => :courtship(suitor, beloved)
+    :betray(traitor, wronged) => :grudge(wronged, traitor)
+    :arrest(thief, victim) => :survival(thief, :gallows(victim))
+    :revenge(avenger, target) => :survival(target, :trap(avenger))
+    :unmask(_, _) | :rescue(_, _) | :escape(_) | :death(_) | :wed(_, _) | :spurn(_, _) => none
+    :forgive(_, _) | :clue(_) | :remind(_) | :stall => none
+  }
+}
+
+// What the event says about the question, or none if it leaves the question open.
+pub fn Event.answer_to(self, question: Question) -> Answer? {
+  match (question, self) {
+    (:thief(victim), :arrest(thief, robbed)) if robbed == victim => :it_was(thief)
+    (:stranger(followed), :unmask(who, behind)) if behind == followed => :it_was(who)
+    (:survival(who, _), :rescue(_, saved) | :escape(saved)) if saved == who => :yes
+    (:survival(who, _), :death(dead)) if dead == who => :no
+    (:loyalty(maker, ward), :rescue(a, b)) if a == maker and b == ward => :yes
+    (:loyalty(maker, ward), :betray(a, b) | :revenge(a, b)) if a == maker and b == ward => :no
+    (:courtship(a, b), _) if self == :wed(a, b) or self == :wed(b, a) => :yes
+
+    // Nobody marries twice, so a wedding to someone else is final.
+    (:courtship(_, _), :wed(a, b)) if question.is_about(a) or question.is_about(b) => :no
+    (:courtship(suitor, beloved), :spurn(a, b)) if a == beloved and b == suitor => :no
+    (:grudge(wronged, traitor), :revenge(a, b)) if a == wronged and b == traitor => :yes
+    (:grudge(wronged, traitor), :forgive(a, b)) if a == wronged and b == traitor => :no
+    (:loyalty(a, b) | :courtship(a, b) | :grudge(a, b), :death(dead)) if dead == a or dead == b =>
+      :no
+    else => none
+  }
+}
+
+pub fn Event.answers(self, question: Question) -> Bool { @answer_to(question) is not none }
+
+pub fn Question.is_about(self, who: Character) -> Bool {
+  match self {
+    :thief(a) | :stranger(a) | :survival(a, _) => who == a
+    :loyalty(a, b) | :courtship(a, b) | :grudge(a, b) => who == a or who == b
+  }
+}
+
+pub table Question.genre(self) -> Genre {
+  :thief(_) or :stranger(_)       => :mystery
+  :survival(_, _)                 => :danger
+  :courtship(_, _)                => :romance
+  :loyalty(_, _) or :grudge(_, _) => :honor
+}
+
+// What "really answers" means to a listener, stated apart from the rule in `answer_to`.
+pub proof fn answers_are_real(event: Event, a: Character, b: Character, danger: Danger) {
+  require a != b
+
+  // A mystery is solved by naming the culprit in that very mystery, and by nothing else.
+  claim (event.answer_to(:thief(a)) == :it_was(b)) == (event == :arrest(b, a))
+  claim (event.answer_to(:stranger(a)) == :it_was(b)) == (event == :unmask(b, a))
+  claim event.answers(:thief(a)) == (event is :arrest(_, victim) and victim == a)
+  claim event.answers(:stranger(a)) == (event is :unmask(_, followed) and followed == a)
+
+  // The answer is yes just when the thing that was asked about happens.
+  claim (event.answer_to(:survival(a, danger)) == :yes)
+    == (event == :escape(a) or (event is :rescue(_, saved) and saved == a))
+  claim (event.answer_to(:loyalty(a, b)) == :yes) == (event == :rescue(a, b))
+  claim (event.answer_to(:courtship(a, b)) == :yes) == (event == :wed(a, b) or event == :wed(b, a))
+  claim (event.answer_to(:grudge(a, b)) == :yes) == (event == :revenge(a, b))
+
+  // The answer is no only after a death, or a choice by one of those concerned.
+  spec one_dies = event == :death(a) or event == :death(b)
+  claim (event.answer_to(:survival(a, danger)) == :no) == (event == :death(a))
+  claim (event.answer_to(:loyalty(a, b)) == :no)
+    == (one_dies or event == :betray(a, b) or event == :revenge(a, b))
+  claim (event.answer_to(:grudge(a, b)) == :no) == (one_dies or event == :forgive(a, b))
+  claim if event.answer_to(:courtship(a, b)) == :no {
+    one_dies
+      or event == :spurn(b, a)
+      or (event is :wed(c, d) and (c == a or c == b or d == a or d == b))
+  }
+}
+
+// Talking about a question never closes it, and only a mystery is answered with a name.
+pub proof fn only_deeds_answer(event: Event, question: Question) {
+  claim if event is :clue(_) | :remind(_) | :stall { not event.answers(question) }
+  claim if event.answer_to(question) is some(answer) {
+    (answer is :it_was(_)) == (question.genre() == :mystery)
+  }
+}
