@@ -73,6 +73,25 @@ pub fn Event.answer_to(self, question: Question) -> Answer? {
 
 pub fn Event.answers(self, question: Question) -> Bool { @answer_to(question) is not none }
 
+// Whether the event brings the question back to mind, without answering it.
+pub fn Event.recalls(self, question: Question) -> Bool {
+  match self {
+    :remind(recalled) => recalled == question
+    :clue(suspect) => question.genre() == :mystery and not question.is_about(suspect)
+    else => false
+  }
+}
+
+// The two characters in an event that takes two.
+pub fn Event.pair(self) -> (Character, Character)? {
+  match self {
+    :vow(a, b) | :love(a, b) | :betray(a, b) | :arrest(a, b) | :unmask(a, b) => (a, b)
+    :rescue(a, b) | :wed(a, b) | :spurn(a, b) | :revenge(a, b) | :forgive(a, b) => (a, b)
+    :theft(_) | :disguise(_) | :peril(_) | :escape(_) | :death(_) => none
+    :clue(_) | :remind(_) | :stall => none
+  }
+}
+
 pub fn Question.is_about(self, who: Character) -> Bool {
   match self {
     :thief(a) | :stranger(a) | :survival(a, _) => who == a

@@ -1,0 +1,47 @@
+// Tales for tests.
+import random
+import ./cast { Character }
+import ./plot { Event }
+import ./tale { Tale }
+
+pub fn tale_of(events: [Event]) -> Tale {
+  var tale = Tale.new()
+  for event in events { _ = tale.tell(event) }
+  tale
+}
+
+// Every event that the player could type next, whether or not the tale allows it.
+pub fn all_events(tale: Tale) -> List<Event> {
+  var events: List<Event> = [:stall]
+  for question in tale.questions() { events.push(:remind(question)) }
+  for a in Character.all {
+    events.extend([:theft(a), :disguise(a), :peril(a), :escape(a), :death(a), :clue(a)])
+    for b in Character.all {
+      events.extend([:vow(a, b), :love(a, b), :betray(a, b), :arrest(a, b), :unmask(a, b)])
+      events.extend([:rescue(a, b), :wed(a, b), :spurn(a, b), :revenge(a, b), :forgive(a, b)])
+    }
+  }
+
+  events
+}
+
+pub fn allowed_events(tale: Tale) -> List<Event> {
+  all_events(tale).filter(event => tale.refusal(event) is none)
+}
+
+// Most allowed events raise a question, so this often picks among the others, to reach rare ones.
+pub fn random_event(tale: Tale, edit rng: random.Rng) -> Event {
+  var events = allowed_events(tale)
+  if rng.below(2) == 0 {
+    open = tale.loose_ends()
+    events.retain(event => open.any(question => event.answers(question) or event.recalls(question)))
+  }
+
+  rng.choice(events) else Event.stall
+}
+
+pub fn random_tale(seed: Int, scenes: Int) -> Tale {
+  var tale = Tale.new(), rng = random.new(seed)
+  for _ in 0..scenes { _ = tale.tell(random_event(tale, edit rng)) }
+  tale
+}

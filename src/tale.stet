@@ -1,0 +1,132 @@
+// The tale so far. It stores only its events, and what's open or closed is worked out from them, so
+// the two can't disagree. A scene is a position in that list.
+import ./cast { Character }
+import ./plot { Event, Question }
+
+pub type Tale { pub readonly events: List<Event> = [] }
+  // No question is raised twice.
+  claim every scene, event in @events {
+    if event.raises() is some(question) { not is_raised(@events[..scene], question) }
+  }
+
+// Why an event can't be told next.
+pub type Refusal =
+  | same_person
+  | dead(Character)
+  | in_danger(Character)
+  | safe(Character)
+  | married(Character)
+  | no_mystery(suspect: Character)
+  | not_open(Question)
+  | already_asked(Question)
+
+pub spec fn is_raised(events: [Event], question: Question) -> Bool {
+  any event in events { event.raises() == question }
+}
+
+// An event raised the question, and none since has answered it.
+pub spec fn is_unanswered(events: [Event], question: Question) -> Bool {
+  any raised in 0..events.size {
+    events[raised].raises() == question
+      and every later in raised + 1..events.size { not events[later].answers(question) }
+  }
+}
+
+pub fn Tale.new() -> Tale { Tale {} }
+
+pub fn Tale.opening_scene(self, question: Question) -> Int? {
+  @events.find_where(event => event.raises() == question)
+}
+
+pub fn Tale.is_open(self, question: Question) -> Bool {
+  claim result == is_unanswered(@events, question)
+
+  opened = @opening_scene(question) else return false
+  not @events[opened + 1..].any(event => event.answers(question))
+}
+
+// Every question that was ever raised, oldest first.
+pub fn Tale.questions(self) -> List<Question> { @events.filter_map(event => event.raises()) }
+
+pub fn Tale.loose_ends(self) -> List<Question> {
+  claim every question: Question { result.has(question) == is_unanswered(@events, question) }
+
+  @questions().filter(question => @is_open(question))
+}
+
+// Adds the event, and returns the questions that it closed.
+pub fn Tale.tell(edit self, event: Event) -> List<Question> {
+  claim fails == ((old self).refusal(event) is not none)
+  claim @events == if succeeds { old @events + [event] } else { old @events }
+  claim if succeeds {
+    every question: Question {
+      result.has(question) == (is_unanswered(old @events, question) and event.answers(question))
+    }
+  }
+
+  if @refusal(event) is some(refusal) { fail refusal }
+  closed = @loose_ends().filter(question => event.answers(question))
+  @events.push(event)
+  closed
+}
+
+pub fn Tale.refusal(self, event: Event) -> Refusal? {
+  if event.raises() is some(question) and @opening_scene(question) is not none {
+    return :already_asked(question)
+  }
+
+  if event.pair() is some((a, b)) and a == b { return :same_person }
+
+  match event {
+    :theft(who) | :disguise(who) => @unless_alive(who)
+    :peril(who) => @unless_free(who)
+    :vow(maker, ward) => @unless_alive(maker) else @unless_alive(ward)
+    :love(a, b) => @unless_alive(a) else @unless_alive(b) else @unless_single(a, b)
+    :betray(traitor, wronged) => @unless_free(traitor) else @unless_alive(wronged)
+    :arrest(thief, victim) => @unless_open(:thief(victim)) else @unless_free(thief)
+    :unmask(who, followed) => @unless_open(:stranger(followed)) else @unless_free(who)
+    :rescue(hero, saved) => @unless_in_danger(saved) else @unless_free(hero)
+    :escape(who) | :death(who) => @unless_in_danger(who)
+    :wed(a, b) => @unless_free(a) else @unless_free(b) else @unless_single(a, b)
+    :spurn(beloved, suitor) => @unless_open(:courtship(suitor, beloved))
+    :revenge(a, b) => @unless_open(:grudge(a, b)) else @unless_free(a) else @unless_free(b)
+    :forgive(a, b) => @unless_open(:grudge(a, b))
+    :clue(suspect) => @unless_alive(suspect) else @unless_suspect(suspect)
+    :remind(question) => @unless_open(question)
+    :stall => none
+  }
+}
+
+fn Tale.is_in_danger(self, who: Character) -> Bool {
+  @loose_ends().any(question => question is :survival(endangered, _) and endangered == who)
+}
+
+fn Tale.is_married(self, who: Character) -> Bool {
+  @events.any(event => event is :wed(a, b) and (a == who or b == who))
+}
+
+fn Tale.unless_alive(self, who: Character) -> Refusal? {
+  if @events.has(:death(who)) { :dead(who) } else { none }
+}
+
+// Someone in danger can talk and be talked about, but can't go anywhere or meet a second danger.
+fn Tale.unless_free(self, who: Character) -> Refusal? {
+  if @is_in_danger(who) { :in_danger(who) } else { @unless_alive(who) }
+}
+
+fn Tale.unless_in_danger(self, who: Character) -> Refusal? {
+  if @is_in_danger(who) { none } else { @unless_alive(who) else Refusal.safe(who) }
+}
+
+fn Tale.unless_single(self, a: Character, b: Character) -> Refusal? {
+  if @is_married(a) { :married(a) } else if @is_married(b) { :married(b) } else { none }
+}
+
+fn Tale.unless_open(self, question: Question) -> Refusal? {
+  if @is_open(question) { none } else { :not_open(question) }
+}
+
+fn Tale.unless_suspect(self, suspect: Character) -> Refusal? {
+  is_suspect = @loose_ends().any(question => Event.clue(suspect).recalls(question))
+  if is_suspect { none } else { :no_mystery(suspect) }
+}

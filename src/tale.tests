@@ -1,0 +1,56 @@
+import ./samples { allowed_events, random_tale, tale_of }
+
+test "one rescue ends a danger and keeps a vow, and the theft stays open" {
+  var tale = tale_of([:vow(:rook, :nell), :theft(:vera), :peril(:nell)])
+  expect tale.tell(:rescue(:rook, :nell)) == [:loyalty(:rook, :nell), :survival(:nell, :mishap)]
+  expect tale.loose_ends() == [:thief(:vera)]
+}
+
+test "a broken vow isn't closed again by a later rescue" {
+  var tale = tale_of([:vow(:rook, :nell), :betray(:rook, :nell), :peril(:nell)])
+  expect tale.tell(:rescue(:rook, :nell)) == [:survival(:nell, :mishap)]
+}
+
+test "a rescue doesn't keep a vow that's made after it" {
+  tale = tale_of([:peril(:nell), :rescue(:rook, :nell), :vow(:rook, :nell)])
+  expect tale.loose_ends() == [:loyalty(:rook, :nell)]
+}
+
+test "an event that makes no sense is refused" {
+  tale = tale_of([:peril(:moss), :death(:moss), :peril(:nell), :wed(:vera, :jude)])
+  expect tale.refusal(:vow(:rook, :rook)) == :same_person
+  expect tale.refusal(:love(:rook, :moss)) == :dead(:moss)
+  expect tale.refusal(:rescue(:moss, :nell)) == :dead(:moss)
+  expect tale.refusal(:wed(:rook, :nell)) == :in_danger(:nell)
+  expect tale.refusal(:death(:rook)) == :safe(:rook)
+  expect tale.refusal(:love(:rook, :jude)) == :married(:jude)
+  expect tale.refusal(:clue(:rook)) == :no_mystery(:rook)
+  expect tale.refusal(:arrest(:rook, :vera)) == :not_open(:thief(:vera))
+  expect tale.refusal(:forgive(:rook, :vera)) == :not_open(:grudge(:rook, :vera))
+  expect tale.refusal(:peril(:nell)) == :already_asked(:survival(:nell, :mishap))
+}
+
+test "the loose ends match a list that's kept by hand, and nothing closes twice" (seed: u16) {
+  var tale = Tale.new(), open = List<Question>(), paid = Set<Question>()
+  for event in random_tale(seed, 24).events {
+    closed = tale.tell(event)
+    expect closed == open.filter(question => event.answers(question))
+    for question in closed {
+      expect not paid.has(question)
+      paid.add(question)
+    }
+
+    open.retain(question => not closed.has(question))
+    if event.raises() is some(question) { open.push(question) }
+    expect tale.loose_ends() == open
+  }
+}
+
+test "the dead do nothing more, and leave nothing open but mysteries" (seed: u16) {
+  tale = random_tale(seed, 24)
+  allowed = allowed_events(tale)
+  for who in Character.all.filter(who => tale.events.has(:death(who))) {
+    expect tale.loose_ends().all(open => open.genre() == :mystery or not open.is_about(who))
+    expect not allowed.any(event => event.pair() is some((actor, _)) and actor == who)
+  }
+}
