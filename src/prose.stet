@@ -1,0 +1,219 @@
+// The words of the tale itself.
+import ./cast { Character }
+import ./plot { Answer, Danger, Event, Question }
+
+// `closed` has the questions that the event answered, which color how it's told. `scene` picks
+// among wordings, so that a scene reads the same at dawn as when it was told.
+pub fn narrate(event: Event, closed: [Question], scene: Int) -> Text {
+  echoes = closed.filter_map(question => echo(event, question))
+  ([deed(event, danger_in(closed), scene)] + echoes).join(" ")
+}
+
+pub fn ask(question: Question) -> Text {
+  match question {
+    :thief(victim) => "Who stole {belonging(victim)}?"
+    :stranger(followed) => "Who is the masked stranger following {followed}?"
+    :survival(who, :mishap) => "Will {who} survive {mishap_name(who)}?"
+    :survival(who, :gallows(robbed)) => "Will {who} escape hanging for {belonging(robbed)}?"
+    :survival(who, :trap(avenger)) => "Will {who} get out of {avenger}'s trap?"
+    :loyalty(maker, ward) => "Will {maker} keep {maker.his} vow to save {ward}?"
+    :courtship(suitor, beloved) => "Will {suitor} marry {beloved}?"
+    :grudge(wronged, traitor) => "Will {wronged} take revenge on {traitor}?"
+  }
+}
+
+pub fn state(answer: Answer) -> Text {
+  match answer {
+    :yes => "Yes."
+    :no => "No."
+    :it_was(who) => "It was {who}."
+  }
+}
+
+// A few words by which to refer back to an event.
+pub fn mention(event: Event) -> Text {
+  match event {
+    :theft(victim) => "the theft of the {victim.treasure}"
+    :disguise(followed) => "the stranger at {followed}'s heels"
+    :peril(who) => "{who} in {mishap_name(who)}"
+    :vow(maker, ward) => "{maker}'s vow to {ward}"
+    :love(suitor, beloved) => "{suitor} falling for {beloved}"
+    :betray(traitor, wronged) => "{traitor} selling {wronged} out"
+    :arrest(thief, _) => "{thief}'s arrest"
+    :unmask(who, _) => "{who}'s unmasking"
+    :rescue(hero, saved) => "{hero} saving {saved}"
+    :escape(who) => "{who}'s escape"
+    :death(who) => "{who}'s death"
+    :wed(a, b) => "{a} and {b}'s wedding"
+    :spurn(beloved, suitor) => "{beloved} turning {suitor} down"
+    :revenge(avenger, target) => "{avenger}'s revenge on {target}"
+    :forgive(wronged, traitor) => "{wronged} forgiving {traitor}"
+    :clue(suspect) => "the clue against {suspect}"
+    :remind(question) => "the reminder of {topic(question)}"
+    :stall => "the scenery"
+  }
+}
+
+pub fn topic(question: Question) -> Text {
+  match question {
+    :thief(victim) => belonging(victim)
+    :stranger(followed) => "{followed}'s masked stranger"
+    :survival(who, _) => "{who}'s plight"
+    :loyalty(maker, ward) => "{maker}'s vow to {ward}"
+    :courtship(suitor, beloved) => "{suitor}'s love for {beloved}"
+    :grudge(wronged, traitor) => "{wronged}'s grudge against {traitor}"
+  }
+}
+
+pub fn pick(scene: Int, wordings: [Text]) -> Text { wordings[scene % wordings.size] }
+
+fn belonging(owner: Character) -> Text { "{owner}'s {owner.treasure}" }
+
+fn danger_in(closed: [Question]) -> Danger? {
+  for question in closed {
+    if question is :survival(_, danger) { return danger }
+  }
+
+  none
+}
+
+fn deed(event: Event, danger: Danger?, scene: Int) -> Text {
+  match event {
+    :theft(victim) => pick(scene, [
+      "In the dead of night a window stood open, and by morning {belonging(victim)} was gone.",
+      "The lamps went out for the space of ten breaths. When they were lit, {belonging(victim)} had vanished.",
+      "The lock on {victim}'s sea chest was not even scratched, but where the {victim.treasure} had lain there was only a herring.",
+    ])
+    :disguise(followed) => pick(scene, [
+      "Wherever {followed} went, a figure in a heron mask walked twenty paces behind.",
+      "A veiled stranger took the room across from {followed}'s, and paid in wet coins.",
+      "Three nights running, someone in a carnival mask stood under {followed}'s window.",
+    ])
+    :peril(who) => mishap(who)
+    :vow(maker, ward) => pick(scene, [
+      "{maker} broke a shilling and gave {ward} half. \"Send me this in your worst hour, and I will come.\"",
+      "Before the whole taproom, {maker} swore that no harm would take {ward} while {maker} had breath.",
+      "On {maker.his} mother's grave, {maker} vowed to save {ward}, whatever might come.",
+    ])
+    :love(suitor, beloved) => pick(scene, [
+      "{suitor} heard {beloved} laugh across the fish market, and walked straight off the quay.",
+      "{suitor} wrote {beloved} eleven letters, and burned ten.",
+      "One dance with {beloved} at the herring fair, and {suitor} could neither eat nor sleep.",
+    ])
+    :betray(traitor, wronged) => pick(scene, [
+      "For forty guineas, {traitor} told the magistrate every secret {wronged} had. {wronged} learned who had talked, and went very quiet.",
+      "{traitor} forged {wronged}'s name to a ruinous debt. {wronged} knew the handwriting.",
+      "{traitor} stood up in court and swore to a lie, and it cost {wronged} {wronged.his} good name.",
+    ])
+    :arrest(thief, victim) => pick(scene, [
+      "Under {thief}'s floorboards the constables found {belonging(victim)}. {thief} confessed, and was sentenced to hang.",
+      "{thief} was seized at the pawnshop door with {belonging(victim)} in a sack. The carpenters began on a gallows.",
+    ])
+    :unmask(who, followed) => pick(scene, [
+      "On the harbor steps the wind tore the disguise away. The one who had haunted {followed} was {who}!",
+      "At last the stranger who had dogged {followed} stepped into the lamplight, barefaced. It was {who}!",
+    ])
+    :rescue(hero, saved) => rescue(hero, saved, danger else panic("a rescue ends a danger"))
+    :escape(who) => escape(who, danger else panic("an escape ends a danger"))
+    :death(who) => death(who, danger else panic("a death ends a danger"))
+    :wed(a, b) => pick(scene, [
+      "Every bell in Gullhaven rang, even the cracked one, on the day {a} married {b}.",
+      "{a} and {b} were married at low tide, with a curtain ring and two gulls for witnesses.",
+    ])
+    :spurn(beloved, suitor) => pick(scene, [
+      "{beloved} heard {suitor} out to the end, and then said, quite gently, \"Never.\"",
+      "{suitor}'s ring came back from {beloved} by the morning post, with postage due.",
+    ])
+    :revenge(avenger, target) => "{avenger} had not forgotten. {avenger} lured {target} into the powder store, lit a long fuse and turned the key."
+    :forgive(wronged, traitor) => pick(scene, [
+      "{wronged} looked a long while at the pistol, dropped it in the harbor, and forgave {traitor}.",
+      "{traitor} waited for the blow. What came from {wronged} was a pardon, and half a loaf.",
+    ])
+    :clue(suspect) => pick(scene, [
+      "It was noticed that {suspect}'s bed had not been slept in.",
+      "A child found a torn glove where no glove should be. It would have fitted {suspect}.",
+      "There was red mud on {suspect}'s boots, and nobody could say from where.",
+      "Whenever the mystery was spoken of, {suspect} changed the subject.",
+    ])
+    :remind(question) => reminder(question)
+    :stall => pick(scene, [
+      "It rained in Gullhaven. It was, on the whole, a wet sort of rain.",
+      "The town hall, it should be said, had fourteen windows, each with its own history.",
+      "The tide came in. Some time later, it went out.",
+    ])
+  }
+}
+
+// What the event means for a question that it answers in passing.
+fn echo(event: Event, question: Question) -> Text? {
+  match (question, event) {
+    (:loyalty(maker, _), :rescue(_, _)) => "{maker} had kept {maker.his} word."
+    (:loyalty(maker, ward), :death(_)) => "{maker}'s vow to {ward} would never be kept."
+    (:loyalty(maker, _), _) => "So much for {maker}'s vow."
+    (:courtship(suitor, beloved), :wed(_, _) | :death(_)) if event.answer_to(question) == :no =>
+      "There would be no wedding now for {suitor} and {beloved}."
+    (:grudge(wronged, traitor), :death(_)) => "{wronged}'s score with {traitor} went unsettled."
+    else => none
+  }
+}
+
+fn reminder(question: Question) -> Text {
+  match question {
+    :thief(victim) => "A reward was cried through the streets for {belonging(victim)}, and still nobody came forward."
+    :stranger(followed) =>
+      "The masked stranger was seen again, asking the way to {followed}'s door."
+    :survival(who, :mishap) => "Meanwhile, in {mishap_name(who)}, {who}'s strength was failing."
+    :survival(who, :gallows(_)) =>
+      "From {who.his} cell, {who} could hear the hangman testing the rope."
+    :survival(who, :trap(_)) => "In the powder store, {who} watched the fuse grow shorter."
+    :loyalty(maker, ward) =>
+      "{maker} lay awake, saying over the vow to save {ward}. It sounded heavier now."
+    :courtship(suitor, beloved) =>
+      "{suitor} got as far as {beloved}'s gate with a ring, and lost {suitor.his} nerve."
+    :grudge(wronged, traitor) =>
+      "All evening {wronged} sharpened a knife, and thought about {traitor}."
+  }
+}
+
+table mishap_name(who: Character) -> Str {
+  :vera => "the burning tower"
+  :rook => "the flooding cave"
+  :nell => "the gale"
+  :moss => "the quicksand"
+  :jude => "the fallen mine"
+}
+
+table mishap(who: Character) -> Str {
+  :vera => "Vera woke to smoke. The tower stair was ablaze, and her window was ninety feet up."
+  :rook => "Deep in the sea cave, a brandy cask rolled onto Rook's leg. Then the tide turned."
+  :nell => "The gale tore away the lighthouse rail, and left Nell hanging from it by one hand."
+  :moss => "Hurrying over the sands to a patient, Moss sank to the knees, and then to the waist."
+  :jude => "Jude went into the old tin mine to try the echo, and the roof came down behind him."
+}
+
+fn rescue(hero: Character, saved: Character, danger: Danger) -> Text {
+  match danger {
+    :mishap =>
+      "Out of the dark came {hero} with a rope, and hauled {saved} out of {mishap_name(saved)}."
+    :gallows(_) =>
+      "{hero} drove a fish cart through the crowd, and snatched {saved} from under the noose."
+    :trap(_) => "{hero} broke down the door and dragged {saved} clear, as the powder store went up."
+  }
+}
+
+fn escape(who: Character, danger: Danger) -> Text {
+  match danger {
+    :mishap => "No help came. So {who} fought free of {mishap_name(who)} alone, an inch at a time."
+    :gallows(_) => "When they came to hang {who}, they found a bent spoon and a hole in the wall."
+    :trap(_) => "With an inch of fuse left, {who} spat on it, and left by the coal chute."
+  }
+}
+
+fn death(who: Character, danger: Danger) -> Text {
+  match danger {
+    :mishap => "Help came an hour too late. {who} had perished in {mishap_name(who)}."
+    :gallows(_) =>
+      "No pardon came. They hanged {who} at sunrise, and the town kept its shutters closed."
+    :trap(_) => "The blast was heard in three counties, and that was the end of {who}."
+  }
+}
