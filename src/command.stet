@@ -1,0 +1,92 @@
+// Reads a line that the player typed.
+import ./cast { Character }
+import ./plot { Event, Question }
+
+pub type Command = tell(Event) | help | cast | questions | quit | blank
+
+pub table Verb | operands: Str | meaning: Str {
+  theft        | "A"           | "A is robbed. By whom?"
+  disguise     | "A"           | "A masked stranger follows A. Who is it?"
+  peril        | "A"           | "A falls into danger. Will A survive?"
+  vow          | "A B"         | "A swears to save B. Will A keep the vow?"
+  love         | "A B"         | "A falls for B. Will they marry?"
+  betray       | "A B"         | "A wrongs B, breaking any vow. Will B take revenge?"
+  arrest       | "A B"         | "It was A who robbed B. Will A escape hanging?"
+  revenge      | "A B"         | "A pays B back, with a trap. Will B get out?"
+  unmask       | "A B"         | "A is the stranger who followed B."
+  rescue       | "A B"         | "A saves B from danger, keeping any vow."
+  escape       | "A"           | "A gets out of danger alone."
+  death        | "A"           | "A dies of the danger."
+  wed          | "A B"         | "A marries B, and any rivals lose."
+  spurn        | "A B"         | "A turns down B's love."
+  forgive      | "A B"         | "A gives up the grudge against B."
+  clue         | "A"           | "Suspicion falls on A, in the open mysteries."
+  remind       | "N"           | "Dwell on question N, to freshen it."
+  stall        | ""            | "Describe the scenery."
+}
+
+pub type Mistake = unknown_verb | unknown_name | usage(Verb) | no_such_question
+
+// `questions` has all that were raised, in the order that gives them their numbers.
+pub fn parse(line: Str, questions: [Question]) -> Command {
+  lowered = line.lower_ascii()
+  words = lowered.words().list()
+  match words {
+    [] => :blank
+    ["help" | "?", ..] => :help
+    ["cast"] => :cast
+    ["questions"] => :questions
+    ["quit"] => :quit
+    [first, ..] => {
+      verb = Verb.from_name(first) else fail Mistake.unknown_verb
+      :tell(parse_event(verb, words[1..], questions))
+    }
+  }
+}
+
+fn parse_event(verb: Verb, operands: [Str], questions: [Question]) -> Event {
+  if operands.size != verb.operands.words().count() { fail Mistake.usage(verb) }
+  if verb == :remind {
+    number = operands[0].to_int() else fail Mistake.usage(verb)
+    if not 1 <= number <= questions.size { fail Mistake.no_such_question }
+    return :remind(questions[number - 1])
+  }
+
+  var names = List<Character>()
+  for word in operands {
+    names.push(Character.from_name(word) else fail Mistake.unknown_name)
+  }
+
+  match (verb, names[..]) {
+    (:theft, [a]) => :theft(a)
+    (:disguise, [a]) => :disguise(a)
+    (:peril, [a]) => :peril(a)
+    (:vow, [a, b]) => :vow(a, b)
+    (:love, [a, b]) => :love(a, b)
+    (:betray, [a, b]) => :betray(a, b)
+    (:arrest, [a, b]) => :arrest(a, b)
+    (:revenge, [a, b]) => :revenge(a, b)
+    (:unmask, [a, b]) => :unmask(a, b)
+    (:rescue, [a, b]) => :rescue(a, b)
+    (:escape, [a]) => :escape(a)
+    (:death, [a]) => :death(a)
+    (:wed, [a, b]) => :wed(a, b)
+    (:spurn, [a, b]) => :spurn(a, b)
+    (:forgive, [a, b]) => :forgive(a, b)
+    (:clue, [a]) => :clue(a)
+    (:stall, []) => :stall
+    else => panic("{verb.name} has the wrong operands in the table of verbs")
+  }
+}
+
+// The usual lines that answer a question. WHO stands for a name of the player's choice.
+pub fn ways_to_answer(question: Question) -> List<Text> {
+  match question {
+    :thief(victim) => ["arrest WHO {victim.name}"]
+    :stranger(followed) => ["unmask WHO {followed.name}"]
+    :survival(who, _) => ["rescue WHO {who.name}", "escape {who.name}", "death {who.name}"]
+    :loyalty(a, b) => ["rescue {a.name} {b.name}", "betray {a.name} {b.name}"]
+    :courtship(a, b) => ["wed {a.name} {b.name}", "spurn {b.name} {a.name}"]
+    :grudge(a, b) => ["revenge {a.name} {b.name}", "forgive {a.name} {b.name}"]
+  }
+}

@@ -1,0 +1,34 @@
+test "case and spacing don't matter" {
+  expect parse("  Rescue\tROOK  nell ", []) == :tell(:rescue(:rook, :nell))
+  expect parse(" ", []) == :blank
+}
+
+test "a reminder takes a question's number" {
+  questions: List<Question> = [:thief(:vera), :stranger(:rook)]
+  expect parse("remind 2", questions) == :tell(:remind(:stranger(:rook)))
+  expect parse("remind {each(0, 3, Int.min_value())}", questions) fails :no_such_question
+  expect parse("remind vera", questions) fails :usage(:remind)
+}
+
+test "mistakes are told apart" {
+  expect parse("dance vera", []) fails :unknown_verb
+  expect parse("theft ahab", []) fails :unknown_name
+  expect parse(each("vow vera", "vow vera rook nell"), []) fails :usage(:vow)
+}
+
+test "each verb makes the event of its own name, with the names in order" (verb: Verb) {
+  operands = verb.operands.replace("A", "vera").replace("B", "rook").replace("N", "1")
+  :tell(event) = parse("{verb.name} {operands}", [:thief(:jude)]) else panic("not an event")
+  expect "{event}".contains(verb.name)
+  if verb.operands == "A B" { expect event.pair() == (:vera, :rook) }
+}
+
+test "every suggested line answers its question" (question: Question, who: Character) {
+  for line in ways_to_answer(question) {
+    expect parse(line.replace("WHO", who.name), []) is :tell(event) and event.answers(question)
+  }
+}
+
+test "any line is either read or a mistake" (line: Text, questions: List<Question>) {
+  _ = parse(line, questions) catch _ {}
+}
