@@ -1,0 +1,194 @@
+// One stoker's night: what they heard, what they're waiting to know, and how awake that keeps them.
+import ./crew { Taste }
+import ./guess { Guess }
+import ./plot { Event, Question }
+
+pub const max_alertness = 20
+const starting_alertness = 12
+const waking_alertness = 8
+const nap_scenes = 3
+
+// More questions than this are too many to follow.
+const max_followed = 4
+
+pub type Alertness = Int where 0 <= it <= max_alertness
+
+pub type Listener {
+  pub readonly taste: Taste,
+  pub readonly alertness: Alertness = starting_alertness,
+  pub readonly diary: List<Entry> = [],  // One entry for each scene.
+  nap_left: Size = 0,
+  wonders: List<Wonder> = [],
+}
+
+// A question that the stoker believes is open. If they slept through its answer, it isn't.
+data Wonder { question: Question, first_heard: Int, fades_at: Int, was_freshened: Bool = false }
+
+pub data Entry {
+  heard: Event?,  // This is none for a scene that they slept through.
+  payoffs: List<Payoff> = [],
+  reactions: List<Reaction> = [],
+  gain: Int = 0,  // How much the scene gripped them, less what the hour took.
+}
+
+pub data Payoff { question: Question, guess: Guess?, verdict: Verdict, thrill: Int }
+
+// A twist needs a guess that was misled by something in the tale, and not just a wrong hunch.
+pub type Verdict = too_soon | too_late | twist | called_it | surprised
+
+pub type Reaction =
+  | wonders(Question)
+  | reconsiders(Question)
+  | gives_up(Question)
+  | missed_the_start(Question)
+  | muddled
+  | bored
+  | nods_off
+  | wakes
+  | roused
+
+pub fn Listener.new(taste: Taste) -> Listener { Listener { taste } }
+
+pub fn Listener.is_awake(self) -> Bool { @nap_left == 0 }
+
+pub fn Listener.heard(self) -> List<Event> { @diary.filter_map(entry => entry.heard) }
+
+pub fn Listener.guess(self, question: Question) -> Guess? {
+  // A guess's reason was told while the stoker was awake.
+  claim if result is some(made) and made.because is some(reason) {
+    any entry in @diary { entry.heard == reason }
+  }
+
+  guess.guess(@taste, @heard(), question)
+}
+
+// How much the stoker cares about a question while it's fresh, from 1 to 4.
+pub fn Listener.care(self, question: Question) -> Int {
+  for_favorite = if question.is_about(@taste.favorite) { 2 } else { 0 }
+  1 + for_favorite + if question.genre() == @taste.stoker.genre { 1 } else { 0 }
+}
+
+// The questions that they haven't given up on.
+pub fn Listener.followed(self) -> List<Question> {
+  @wonders.filter(wonder => @diary.size <= wonder.fades_at).map(wonder => wonder.question)
+}
+
+// The followed question that they care about most.
+pub fn Listener.hook(self) -> Question? { @followed().max_by(question => @care(question)) }
+
+// What the stoker would get if the event closed the question, or none if they never heard it asked.
+pub fn Listener.payoff(self, question: Question, event: Event) -> Payoff? {
+  wonder = try @wonders.first_where(wonder => wonder.question == question)
+  waited = @diary.size - wonder.first_heard
+  made = @guess(question)
+  verdict: Verdict = if @diary.size > wonder.fades_at {
+    :too_late
+  } else if waited < 2 {
+    :too_soon
+  } else if made?.answer == event.answer_to(question) {
+    :called_it
+  } else if made?.because is not none {
+    :twist
+  } else {
+    :surprised
+  }
+
+  earned = @care(question) + min(waited, 6) / 2
+  thrill = match verdict {
+    :too_late | :too_soon => 0
+    :called_it | :surprised => earned
+    :twist => earned + 2
+  }
+
+  Payoff { question, guess: made, verdict, thrill }
+}
+
+// Hears a scene, which closed the questions in `closed`.
+pub fn Listener.listen(edit self, event: Event, closed: [Question]) {
+  require @is_awake()
+
+  scene = @diary.size
+  payoffs = closed.filter_map(question => @payoff(question, event))
+  missed = closed.filter(question => not payoffs.any(payoff => payoff.question == question))
+  var reactions = missed.map(question => Reaction.missed_the_start(question))
+  reactions.extend(@second_thoughts(event))
+
+  @wonders.retain(wonder => not event.answers(wonder.question))
+  @freshen(event)
+  if @news_in(event) is some(question) {
+    @wonders.push(Wonder { question, first_heard: scene, fades_at: scene + @taste.stoker.patience })
+    reactions.push(:wonders(question))
+  }
+
+  for wonder in @wonders {
+    if wonder.fades_at == scene { reactions.push(:gives_up(wonder.question)) }
+  }
+
+  followed = @wonders.filter(wonder => scene < wonder.fades_at)
+  if followed.size > max_followed { reactions.push(:muddled) }
+  if event == :stall or (followed.is_empty() and payoffs.is_empty()) { reactions.push(:bored) }
+
+  suspense = followed.map(wonder => @care(wonder.question)).max() else 0
+  gain = suspense + payoffs.sum(payoff => payoff.thrill) - reactions.sum(cost) - weariness(scene)
+  @alertness = (@alertness + gain).clamp(0, max_alertness)
+  if @alertness == 0 {
+    @nap_left = nap_scenes
+    reactions.push(:nods_off)
+  }
+
+  @diary.push(Entry { heard: event, payoffs, reactions, gain })
+}
+
+// Sleeps through a scene. A shout wakes the stoker, but too late to hear it.
+pub fn Listener.sleep(edit self, is_shouted_at: Bool) {
+  require not @is_awake()
+
+  @nap_left = if is_shouted_at { 0 } else { @nap_left - 1 }
+  var reactions = List<Reaction>()
+  if @nap_left == 0 {
+    @alertness = waking_alertness
+    reactions.push(if is_shouted_at { :roused } else { :wakes })
+  }
+
+  @diary.push(Entry { heard: none, reactions })
+}
+
+// The question that the stoker first hears of in this event. A reminder catches up a sleeper.
+fn Listener.news_in(self, event: Event) -> Question? {
+  question = if event is :remind(recalled) { recalled } else { try event.raises() }
+  if @wonders.any(wonder => wonder.question == question) { none } else { question }
+}
+
+// The followed questions that the event leaves open, but recalls or changes the stoker's mind
+// about.
+fn Listener.second_thoughts(self, event: Event) -> List<Reaction> {
+  heard = @heard() + [event]
+  @followed()
+    .filter(question => not event.answers(question))
+    .filter(question => {
+      event.recalls(question)
+        or guess.guess(@taste, heard, question)?.answer != @guess(question)?.answer
+    })
+    .map(question => Reaction.reconsiders(question))
+}
+
+// Being recalled renews a question, even one that was given up on, but only the first time.
+fn Listener.freshen(edit self, event: Event) {
+  fades_at = @diary.size + @taste.stoker.patience
+  for edit wonder in @wonders {
+    if event.recalls(wonder.question) and not wonder.was_freshened {
+      wonder.fades_at = fades_at
+      wonder.was_freshened = true
+    }
+  }
+}
+
+// The alertness that a scene costs, which grows as the night wears on.
+fn weariness(scene: Int) -> Int { 3 + scene / 8 }
+
+table cost(reaction: Reaction) -> Int {
+  :gives_up(_) or :muddled       => 2
+  :bored                         => 1
+  :wonders(_) or :reconsiders(_) or :missed_the_start(_) => 0
+  :nods_off or :wakes or :roused => 0
+}
