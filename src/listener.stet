@@ -76,8 +76,13 @@ pub fn Listener.followed(self) -> List<Question> {
 // The followed question that they care about most.
 pub fn Listener.hook(self) -> Question? { @followed().max_by(question => @care(question)) }
 
+// A twist makes a stoker shout loudly enough to wake the others.
+pub fn Listener.shouts_at(self, event: Event, closed: [Question]) -> Bool {
+  @is_awake() and closed.any(question => @payoff(question, event)?.verdict == :twist)
+}
+
 // What the stoker would get if the event closed the question, or none if they never heard it asked.
-pub fn Listener.payoff(self, question: Question, event: Event) -> Payoff? {
+fn Listener.payoff(self, question: Question, event: Event) -> Payoff? {
   wonder = try @wonders.first_where(wonder => wonder.question == question)
   waited = @diary.size - wonder.first_heard
   made = @guess(question)
