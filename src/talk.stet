@@ -1,0 +1,167 @@
+// What the stokers say aloud. Like their guesses, it's made without a look at the tale.
+import ./crew { Stoker }
+import ./listener { Listener, Payoff, Reaction }
+import ./plot { Answer, Question }
+import ./prose { pick }
+
+// The stoker's response to the latest scene, or none if they just keep shoveling or snoring.
+pub fn remark(listener: Listener) -> Text? {
+  entry = try listener.diary.last()
+  stoker = listener.taste.stoker
+  if entry.reactions.has(:nods_off) { return nodding_off(stoker) }
+
+  var words = List<Text>()
+  if entry.payoffs.max_by(payoff => payoff.thrill) is some(best) {
+    words.push(cheer(listener, best))
+  }
+
+  // Of the other things on their mind, they say only the most pressing.
+  for reaction in entry.reactions.sorted_by(reaction => -urgency(listener, reaction)) {
+    if comment(listener, reaction) is some(text) {
+      words.push(text)
+      break
+    }
+  }
+
+  if words.is_empty() { return none }
+  "{stoker}{manner(entry.reactions)}: \"{words.join(" ")}\""
+}
+
+fn manner(reactions: [Reaction]) -> Str {
+  if reactions.has(:roused) {
+    ", jolted awake"
+  } else if reactions.has(:wakes) {
+    ", waking"
+  } else {
+    ""
+  }
+}
+
+fn urgency(listener: Listener, reaction: Reaction) -> Int {
+  match reaction {
+    :gives_up(question) => 30 + listener.care(question)
+    :muddled => 20
+    :wonders(question) | :reconsiders(question) => 10 + listener.care(question)
+    :missed_the_start(_) | :bored | :nods_off | :wakes | :roused => 0
+  }
+}
+
+fn comment(listener: Listener, reaction: Reaction) -> Text? {
+  stoker = listener.taste.stoker
+  match reaction {
+    :wonders(question) | :reconsiders(question) => {
+      has_reason = listener.guess(question)?.because is not none
+      if listener.care(question) > 1 or has_reason { guess_aloud(listener, question) } else { none }
+    }
+    :gives_up(question) => giving_up(stoker, prose.topic(question))
+    :missed_the_start(question) => "Hold on, when did we hear about {prose.topic(question)}?"
+    :muddled => muddled(stoker)
+    :bored => bored(stoker)
+    :wakes | :roused => {
+      question = listener.hook() else return "What did I miss?"
+      "{prose.ask(question)} {guess_aloud(listener, question)}"
+    }
+    :nods_off => none
+  }
+}
+
+fn guess_aloud(listener: Listener, question: Question) -> Text {
+  made = listener.guess(question) else return "But there's nobody left it could be!"
+  scene = listener.diary.size
+  grounds = if made.because is some(event) {
+    pick(scene + Int(listener.taste.stoker), [
+      "Remember {prose.mention(event)}?",
+      "Think of {prose.mention(event)}.",
+      "Stands to reason, after {prose.mention(event)}.",
+    ])
+  } else {
+    hunch(listener.taste.stoker, scene)
+  }
+
+  "{prediction(question, made.answer)}. {grounds}"
+}
+
+fn prediction(question: Question, answer: Answer) -> Text {
+  match (question, answer) {
+    (:thief(victim), :it_was(who)) => "{who} took that {victim.treasure}"
+    (:stranger(followed), :it_was(who)) => "That's {who} following {followed}"
+    (:survival(who, _), :yes) => "{who} will get out of it"
+    (:survival(who, _), :no) => "{who}'s done for"
+    (:loyalty(maker, ward), :yes) => "{maker} will stand by {ward}"
+    (:loyalty(maker, ward), :no) => "{maker} will let {ward} down"
+    (:courtship(a, b), :yes) => "{a} and {b} will marry"
+    (:courtship(a, b), :no) => "{b} will never have {a}"
+    (:grudge(wronged, traitor), :yes) => "{wronged} will make {traitor} pay"
+    (:grudge(wronged, traitor), :no) => "{wronged} will let {traitor} off"
+    else => panic("a mystery is answered by a name, and any other question by yes or no")
+  }
+}
+
+fn cheer(listener: Listener, payoff: Payoff) -> Text {
+  topic = prose.topic(payoff.question)
+  scene = listener.diary.size
+  match (payoff.verdict, listener.taste.stoker) {
+    (:too_soon, :dolly) => "Oh. I'd hardly started worrying."
+    (:too_soon, :olaf) => "That was quick."
+    (:too_soon, :kwame) => "You might have let us think."
+    (:too_soon, :finn) => "What, already?"
+    (:too_late, _) => "Bit late. I'd stopped caring about {topic}."
+    (:called_it, :dolly) =>
+      pick(scene, ["I knew it!", "There! Didn't I say?", "My heart told me so."])
+    (:called_it, :olaf) => pick(scene, ["Told you.", "Ha. Pay up.", "As I said."])
+    (:called_it, :kwame) => pick(scene, ["Just as I reasoned.", "It all fits.", "Precisely so."])
+    (:called_it, :finn) => pick(scene, ["Called it!", "Yes! I said that!", "I'm good at this!"])
+    (:surprised, :dolly) => pick(scene, ["Well, I never!", "Oh, my stars."])
+    (:surprised, :olaf) => pick(scene, ["Hm. Didn't expect that.", "Well. I've been wrong before."])
+    (:surprised, :kwame) => pick(scene, ["Interesting. I had it otherwise.", "I stand corrected."])
+    (:surprised, :finn) => pick(scene, ["Blimey!", "Get away!"])
+    (:twist, stoker) => {
+      decoy = payoff.guess?.because else panic("a twist follows a guess that had a reason")
+      "{shout(stoker)} After {prose.mention(decoy)}?"
+    }
+  }
+}
+
+fn hunch(stoker: Stoker, scene: Int) -> Text {
+  match stoker {
+    :dolly => pick(scene, ["I feel it in my bones.", "You mark my words.", "It has to be."])
+    :olaf => pick(scene, ["A shilling on it.", "That's how it goes.", "I know the type."])
+    :kwame => pick(scene, ["Only a theory.", "Pending evidence.", "On balance, I mean."])
+    :finn => pick(scene, ["Bet you anything!", "Go on, go on!", "Am I right?"])
+  }
+}
+
+table shout(stoker: Stoker) -> Str {
+  :dolly => "NO!"
+  :olaf  => "THE DEVIL!"
+  :kwame => "IMPOSSIBLE!"
+  :finn  => "WHAT!"
+}
+
+table giving_up(stoker: Stoker, topic: Str) -> Text {
+  :dolly | _ => "I can't go on fretting over {topic}."
+  :olaf  | _ => "You've forgotten {topic}. So have I."
+  :kwame | _ => "I am closing my file on {topic}."
+  :finn  | _ => "Who cares about {topic} any more?"
+}
+
+table muddled(stoker: Stoker) -> Str {
+  :dolly => "Slow down, love, I've lost the thread."
+  :olaf  => "Finish one before you start another."
+  :kwame => "Even I would need a pencil for all this."
+  :finn  => "Wait, which one's which?"
+}
+
+table bored(stoker: Stoker) -> Str {
+  :dolly => "Is anything going to happen, love?"
+  :olaf  => "The coal has more plot."
+  :kwame => "Is this relevant?"
+  :finn  => "Get on with it!"
+}
+
+table nodding_off(stoker: Stoker) -> Str {
+  :dolly => "Dolly sits down on a bucket, just for a moment, and is asleep."
+  :olaf  => "Olaf falls asleep upright, leaning on his shovel."
+  :kwame => "Kwame shuts his eyes to think, and begins to snore."
+  :finn  => "Finn curls up on the coal and is gone."
+}
