@@ -73,6 +73,12 @@ pub fn Listener.followed(self) -> List<Question> {
   @wonders.filter(wonder => @diary.size <= wonder.fades_at).map(wonder => wonder.question)
 }
 
+// How many more scenes can answer the question in time, or none if it isn't on the stoker's mind.
+pub fn Listener.patience_left(self, question: Question) -> Int? {
+  wonder = try @wonders.first_where(wonder => wonder.question == question)
+  max(wonder.fades_at + 1 - @diary.size, 0)
+}
+
 // The followed question that they care about most.
 pub fn Listener.hook(self) -> Question? { @followed().max_by(question => @care(question)) }
 

@@ -2,24 +2,31 @@
 import cli
 import io
 import ./command { Mistake }
+import ./night { Night }
+import ./page { Page }
 import ./screen
-import ./tale { Refusal, Tale }
+import ./tale { Refusal }
 
 // Tell a night-long serial to a boiler room crew. Type help once it has started.
-data Options {}
+data Options {
+  seed: Int?,  // play night number N, whose stokers always have the same favorites
+}
 
-Options is cli.Cli
+Options is cli.Cli { seed as "--seed N" }
+
+fn show(page: Page) { Console.print(page.text()) }
 
 // Returns false if the player has quit.
-fn obey(edit tale: Tale, line: Str) -> Bool {
-  match command.parse(line, tale.questions()) {
+fn obey(edit night: Night, line: Str) -> Bool {
+  match command.parse(line, night.tale.questions()) {
     :tell(event) => {
-      closed = tale.tell(event)
-      Console.print(screen.scene(tale, closed).text())
+      closed = night.tell(event)
+      show(screen.scene(night, closed))
+      if not night.is_over() { show(screen.status(night)) }
     }
-    :help => Console.print(screen.help().text())
-    :cast => Console.print(screen.cast().text())
-    :questions => Console.print(screen.questions(tale).text())
+    :help => show(screen.help())
+    :cast => show(screen.cast(night))
+    :questions => show(screen.questions(night))
     :blank => {}
     :quit => return false
   }
@@ -27,10 +34,11 @@ fn obey(edit tale: Tale, line: Str) -> Bool {
   true
 }
 
-fn play(edit tale: Tale) {
+fn play(edit night: Night) {
   var input = io.stdin()
-  while input.read_line() is some(line) {
-    goes_on = obey(edit tale, line.utf8_lossy()) catch e {
+  while not night.is_over() {
+    line = input.read_line() else return
+    goes_on = obey(edit night, line.utf8_lossy()) catch e {
       Console.print(match e {
         Mistake(mistake) => screen.mistake(mistake)
         Refusal(refusal) => screen.refusal(refusal)
@@ -44,9 +52,13 @@ fn play(edit tale: Tale) {
 }
 
 fn main() -> u8 {
-  _ = cli.read<Options>("stokers") catch e { return cli.report(e) }
-  var tale = Tale.new()
-  Console.print(screen.cast().text())
-  play(edit tale) catch e { return io.report(1, "stokers: {e}") }
+  options = cli.read<Options>("stokers") catch e { return cli.report(e) }
+  seed = options.seed else Random.below(10_000)
+  var night = Night.new(seed)
+  for page in [screen.welcome(seed), screen.cast(night), screen.help(), screen.status(night)] {
+    show(page)
+  }
+
+  play(edit night) catch e { return io.report(1, "stokers: {e}") }
   0
 }

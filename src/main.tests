@@ -4,7 +4,7 @@ import server/scenarios { run_command }
 fn transcript(input: Str) -> Text {
   var output = ""
   scenarios.run(main, autostart: false, () => {
-    result = run_command("", input: input)
+    result = run_command("--seed 1", input: input)
     expect result.exit_code == 0 and result.stderr == ""
     output = result.stdout
   })
@@ -29,4 +29,22 @@ test "a bad line is explained, and the game goes on" with scenarios {
 
 test "nothing is read after quit" with scenarios {
   expect not transcript("quit\ntheft vera\n").contains("Raised")
+}
+
+test "questions shows each stoker's patience and guess" with scenarios {
+  expect transcript("theft vera\nclue rook\nquestions\n")
+    .contains("  Kwame will wait 8 scenes, and guesses: It was Rook.\n")
+}
+
+test "only an event that's told takes time" with scenarios {
+  output = transcript("help\ncast\nquestions\n\ndance\ndeath nell\nstall\n")
+  expect output.contains("scene 2 of 24") and not output.contains("scene 3 of 24")
+}
+
+test "nothing is read once the steam is gone" with scenarios {
+  expect not transcript("stall\n".repeat(10) + "theft vera\n").contains("Raised")
+}
+
+test "a seed that isn't a number is refused" with scenarios {
+  scenarios.run(main, autostart: false, () => { expect run_command("--seed x").exit_code == 2 })
 }

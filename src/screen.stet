@@ -1,10 +1,30 @@
 // What the player sees during the night.
 import ./cast { Character }
 import ./command { Mistake, Verb }
+import ./listener { Listener, max_alertness }
+import ./night { Night, max_steam, scenes_until_dawn }
 import ./page { Page }
 import ./plot { Question }
 import ./prose
 import ./tale { Refusal, Tale }
+import ./talk
+
+pub fn welcome(seed: Int) -> Page {
+  var page = Page.new()
+  page.heading("KEEP THE STOKERS AWAKE (night {seed})")
+  page.paragraph(
+    "The steamer Halcyon must make port by dawn, and her four stokers have had no sleep. It takes "
+      + "three shovels to hold the steam. You have an upturned bucket to sit on, and a story."
+  )
+  page.line()
+  page.paragraph(
+    "An open question keeps a stoker awake, most of all if it's about their favorite. Let it ripen "
+      + "for a few scenes before you answer it, but not until they give up. Nobody can follow more "
+      + "than four at once. Mislead a stoker's guess, and the shout will wake the sleepers."
+  )
+  page.line()
+  page
+}
 
 pub fn help() -> Page {
   var page = Page.new()
@@ -26,36 +46,62 @@ table help_heading(verb: Verb) -> Str? {
   else    => none
 }
 
-pub fn cast() -> Page {
+pub fn cast(night: Night) -> Page {
   var page = Page.new()
   page.line("Your tale is set in the port of Gullhaven. Its people:")
   for who in Character.all {
     page.line("  {who}, {who.role}, who prizes {who.his} {who.treasure}")
   }
 
+  page.line("Your listeners:")
+  for listener in night.listeners {
+    taste = listener.taste
+    page.line("  {taste.stoker} {taste.stoker.sketch}. Favorite: {taste.favorite}.")
+  }
+
+  page.line()
   page
 }
 
-// The open questions, each with the lines that would answer it.
-pub fn questions(tale: Tale) -> Page {
+// The open questions, each with the lines that would answer it, and where the stokers stand.
+pub fn questions(night: Night) -> Page {
   var page = Page.new()
-  if tale.loose_ends().is_empty() { page.line("No question is open.") }
-  for question in tale.loose_ends() {
-    page.line(numbered(tale, question))
-    page.line("    {ways(question)}")
+  if night.tale.loose_ends().is_empty() { page.line("No question is open.") }
+  for question in night.tale.loose_ends() {
+    page.line(numbered(night.tale, question))
+    page.line("  To answer: {ways(question)}")
+    for listener in night.listeners {
+      page.line("  {listener.taste.stoker.title.pad_end(6)}{standing(listener, question)}")
+    }
   }
 
   page
 }
 
-// The latest scene, which closed the questions in `closed`.
-pub fn scene(tale: Tale, closed: [Question]) -> Page {
+fn standing(listener: Listener, question: Question) -> Text {
+  left = listener.patience_left(question) else return "slept through the asking"
+  if left == 0 { return "has lost interest" }
+  made = listener.guess(question) else return "{waiting(left)}, and has no suspect"
+  "{waiting(left)}, and guesses: {prose.state(made.answer)}"
+}
+
+fn waiting(scenes_left: Int) -> Text {
+  if scenes_left == 1 { "is about to give up" } else { "will wait {scenes_left} scenes" }
+}
+
+// The latest scene, which closed the questions in `closed`, and how the crew took it.
+pub fn scene(night: Night, closed: [Question]) -> Page {
+  tale = night.tale
   scene = tale.events.size - 1
   event = tale.events[scene]
   var page = Page.new()
   page.line()
   page.paragraph(prose.narrate(event, closed, scene), lead: "    ")
   page.line()
+  remarks = night.listeners.filter_map(listener => talk.remark(listener))
+  for remark in remarks { page.paragraph(remark, lead: "- ") }
+  if not remarks.is_empty() { page.line() }
+
   for question in closed {
     answer = event.answer_to(question) else panic("a question is closed by its answer")
     page.line("Answered {numbered(tale, question)} {prose.state(answer)}")
@@ -67,6 +113,45 @@ pub fn scene(tale: Tale, closed: [Question]) -> Page {
   }
 
   page
+}
+
+// The clock, the gauges and the open questions, shown before each turn.
+pub fn status(night: Night) -> Page {
+  scene = night.tale.events.size
+  var page = Page.new()
+  page.heading(
+    "{clock(scene)}, scene {scene + 1} of {scenes_until_dawn}. Steam {gauge(night.steam, max_steam)}"
+  )
+  for listener in night.listeners {
+    name = "{listener.taste.stoker} ({listener.taste.favorite})"
+    bar = gauge(listener.alertness.ceil_div(2), max_alertness / 2)
+    page.line("{name.pad_end(13)}{bar} {mood(listener, night.tale)}")
+  }
+
+  for question in night.tale.loose_ends() { page.line("  {numbered(night.tale, question)}") }
+  page.line("What happens next?")
+  page
+}
+
+fn mood(listener: Listener, tale: Tale) -> Text {
+  if not listener.is_awake() { return "asleep" }
+  question = listener.hook() else return "has nothing to wait for"
+  if not tale.is_open(question) {
+    return "slept through the answer to #{number(tale, question)}"
+  }
+
+  left = listener.patience_left(question) else panic("a hook is on the stoker's mind")
+  grip = if listener.care(question) > 1 { "hooked on" } else { "half following" }
+  "{grip} #{number(tale, question)}, and {waiting(left)}"
+}
+
+fn gauge(level: Int, full: Int) -> Text { "[{"#".repeat(level)}{".".repeat(full - level)}]" }
+
+// The time at which a scene begins.
+pub fn clock(scene: Int) -> Text {
+  minutes = 22 * 60 + 20 * scene
+  hour = minutes / 60 % 24
+  "{(hour + 11) % 12 + 1}:{(minutes % 60).zero_pad(2)} {if hour < 12 { "am" } else { "pm" }}"
 }
 
 pub fn mistake(mistake: Mistake) -> Text {
@@ -92,8 +177,13 @@ pub fn refusal(refusal: Refusal) -> Text {
 }
 
 pub fn numbered(tale: Tale, question: Question) -> Text {
-  position = tale.questions().find(question) else panic("the question was raised")
-  "#{position + 1} {prose.ask(question)}"
+  "#{number(tale, question)} {prose.ask(question)}"
+}
+
+fn number(tale: Tale, question: Question) -> Int {
+  1 + (tale.questions().find(question) else panic("the question was raised"))
 }
 
 fn ways(question: Question) -> Text { command.ways_to_answer(question).join(" | ") }
+
+expect [0, 5, 6, 24].map(scene => clock(scene)) == ["10:00 pm", "11:40 pm", "12:00 am", "6:00 am"]
