@@ -193,8 +193,7 @@ table mishap(who: Character) -> Str {
 
 fn rescue(hero: Character, saved: Character, danger: Danger) -> Text {
   match danger {
-    :mishap =>
-      "Out of the dark came {hero} with a rope, and hauled {saved} out of {mishap_name(saved)}."
+    :mishap => "Out of the dark came {hero} with a rope, and in the very last minute hauled {saved} to safety."
     :gallows(_) =>
       "{hero} drove a fish cart through the crowd, and snatched {saved} from under the noose."
     :trap(_) => "{hero} broke down the door and dragged {saved} clear, as the powder store went up."
@@ -203,7 +202,7 @@ fn rescue(hero: Character, saved: Character, danger: Danger) -> Text {
 
 fn escape(who: Character, danger: Danger) -> Text {
   match danger {
-    :mishap => "No help came. So {who} fought free of {mishap_name(who)} alone, an inch at a time."
+    :mishap => "No help came. So {who} fought {who.his} way to safety alone, an inch at a time."
     :gallows(_) => "When they came to hang {who}, they found a bent spoon and a hole in the wall."
     :trap(_) => "With an inch of fuse left, {who} spat on it, and left by the coal chute."
   }

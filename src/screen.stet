@@ -97,11 +97,11 @@ pub fn scene(night: Night, closed: [Question]) -> Page {
   var page = Page.new()
   page.line()
   page.paragraph(prose.narrate(event, closed, scene), lead: "    ")
-  page.line()
-  remarks = night.listeners.filter_map(listener => talk.remark(listener))
-  for remark in remarks { page.paragraph(remark, lead: "- ") }
+  remarks = talk.remarks(night.listeners)
   if not remarks.is_empty() { page.line() }
+  for remark in remarks { page.paragraph(remark, lead: "- ") }
 
+  if not closed.is_empty() or event.raises() is not none { page.line() }
   for question in closed {
     answer = event.answer_to(question) else panic("a question is closed by its answer")
     page.line("Answered {numbered(tale, question)} {prose.state(answer)}")

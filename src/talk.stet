@@ -4,8 +4,20 @@ import ./listener { Listener, Payoff, Reaction }
 import ./plot { Answer, Question }
 import ./prose { pick }
 
-// The stoker's response to the latest scene, or none if they just keep shoveling or snoring.
-pub fn remark(listener: Listener) -> Text? {
+// A guess that someone has already made aloud in this scene.
+data Spoken { stoker: Stoker, question: Question, answer: Answer }
+
+// The crew's response to the latest scene. Some just keep shoveling, or snoring.
+pub fn remarks(listeners: [Listener]) -> List<Text> {
+  var spoken = List<Spoken>(), said = List<Text>()
+  for listener in listeners {
+    if remark(listener, edit spoken) is some(text) { said.push(text) }
+  }
+
+  said
+}
+
+fn remark(listener: Listener, edit spoken: List<Spoken>) -> Text? {
   entry = try listener.diary.last()
   stoker = listener.taste.stoker
   if entry.reactions.has(:nods_off) { return nodding_off(stoker) }
@@ -17,14 +29,14 @@ pub fn remark(listener: Listener) -> Text? {
 
   // Of the other things on their mind, they say only the most pressing.
   for reaction in entry.reactions.sorted_by(reaction => -urgency(listener, reaction)) {
-    if comment(listener, reaction) is some(text) {
+    if comment(listener, reaction, edit spoken) is some(text) {
       words.push(text)
       break
     }
   }
 
   if words.is_empty() { return none }
-  "{stoker}{manner(entry.reactions)}: \"{words.join(" ")}\""
+  "{stoker}{manner(entry.reactions)}: \"{words.join("\" Then: \"")}\""
 }
 
 fn manner(reactions: [Reaction]) -> Str {
@@ -46,12 +58,16 @@ fn urgency(listener: Listener, reaction: Reaction) -> Int {
   }
 }
 
-fn comment(listener: Listener, reaction: Reaction) -> Text? {
+fn comment(listener: Listener, reaction: Reaction, edit spoken: List<Spoken>) -> Text? {
   stoker = listener.taste.stoker
   match reaction {
     :wonders(question) | :reconsiders(question) => {
       has_reason = listener.guess(question)?.because is not none
-      if listener.care(question) > 1 or has_reason { guess_aloud(listener, question) } else { none }
+      if listener.care(question) > 1 or has_reason {
+        guess_aloud(listener, question, edit spoken)
+      } else {
+        none
+      }
     }
     :gives_up(question) => giving_up(stoker, prose.topic(question))
     :missed_the_start(question) => "Hold on, when did we hear about {prose.topic(question)}?"
@@ -59,23 +75,30 @@ fn comment(listener: Listener, reaction: Reaction) -> Text? {
     :bored => bored(stoker)
     :wakes | :roused => {
       question = listener.hook() else return "What did I miss?"
-      "{prose.ask(question)} {guess_aloud(listener, question)}"
+      "{prose.ask(question)} {guess_aloud(listener, question, edit spoken)}"
     }
     :nods_off => none
   }
 }
 
-fn guess_aloud(listener: Listener, question: Question) -> Text {
+fn guess_aloud(listener: Listener, question: Question, edit spoken: List<Spoken>) -> Text {
   made = listener.guess(question) else return "But there's nobody left it could be!"
+  stoker = listener.taste.stoker
   scene = listener.diary.size
+  if spoken.first_where(said => said.question == question and said.answer == made.answer)
+      is some(same) {
+    return agreement(stoker, same.stoker, scene)
+  }
+
+  spoken.push(Spoken { stoker, question, answer: made.answer })
   grounds = if made.because is some(event) {
-    pick(scene + Int(listener.taste.stoker), [
+    pick(scene + Int(stoker), [
       "Remember {prose.mention(event)}?",
       "Think of {prose.mention(event)}.",
       "Stands to reason, after {prose.mention(event)}.",
     ])
   } else {
-    hunch(listener.taste.stoker, scene)
+    hunch(stoker, scene)
   }
 
   "{prediction(question, made.answer)}. {grounds}"
@@ -117,7 +140,7 @@ fn cheer(listener: Listener, payoff: Payoff) -> Text {
     (:surprised, :finn) => pick(scene, ["Blimey!", "Get away!"])
     (:twist, stoker) => {
       decoy = payoff.guess?.because else panic("a twist follows a guess that had a reason")
-      "{shout(stoker)} After {prose.mention(decoy)}?"
+      shout(stoker, prose.mention(decoy))
     }
   }
 }
@@ -131,11 +154,20 @@ fn hunch(stoker: Stoker, scene: Int) -> Text {
   }
 }
 
-table shout(stoker: Stoker) -> Str {
-  :dolly => "NO!"
-  :olaf  => "THE DEVIL!"
-  :kwame => "IMPOSSIBLE!"
-  :finn  => "WHAT!"
+fn agreement(stoker: Stoker, other: Stoker, scene: Int) -> Text {
+  match stoker {
+    :dolly => "I'm with {other}."
+    :olaf => pick(scene, ["For once, {other} is right.", "Aye. What {other} said."])
+    :kwame => pick(scene, ["I concur with {other}.", "{other} has it, I think."])
+    :finn => pick(scene, ["I was going to say that, {other}!", "Same as {other}!"])
+  }
+}
+
+table shout(stoker: Stoker, decoy: Str) -> Text {
+  :dolly | _ => "NO! After {decoy}?"
+  :olaf  | _ => "THE DEVIL! You had me, with {decoy}."
+  :kwame | _ => "OF COURSE! I read too much into {decoy}!"
+  :finn  | _ => "WHAT! But what about {decoy}?"
 }
 
 table giving_up(stoker: Stoker, topic: Str) -> Text {

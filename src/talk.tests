@@ -1,5 +1,6 @@
 import ./crew { Taste }
 import ./night { Night }
+import ./plot { Event }
 import ./tellers { Teller, play }
 
 fn kwame() -> Listener {
@@ -9,19 +10,21 @@ fn kwame() -> Listener {
 test "a stoker guesses aloud, gives a reason, and shouts at a twist" {
   var listener = kwame()
   listener.listen(:theft(:vera), [])
-  expect remark(listener) == "Kwame: \"Moss took that sapphire. Pending evidence.\""
+  expect remarks([listener]) == ["Kwame: \"Moss took that sapphire. Pending evidence.\""]
 
   listener.listen(:clue(:rook), [])
-  expect remark(listener) == "Kwame: \"Rook took that sapphire. Think of the clue against Rook.\""
+  expect remarks([listener])
+    == ["Kwame: \"Rook took that sapphire. Think of the clue against Rook.\""]
 
   listener.listen(:arrest(:jude, :vera), [:thief(:vera)])
-  expect remark(listener) == "Kwame: \"IMPOSSIBLE! After the clue against Rook?\""
+  expect remarks([listener])
+    == ["Kwame: \"OF COURSE! I read too much into the clue against Rook!\""]
 }
 
 test "a stoker says nothing about a question that's nothing to them" {
   var listener = kwame()
   listener.listen(:love(:jude, :vera), [])
-  expect remark(listener) is none
+  expect remarks([listener]) == []
 }
 
 test "a sleeper is silent until they wake" (seed: u16) {
@@ -30,8 +33,16 @@ test "a sleeper is silent until they wake" (seed: u16) {
     _ = night.tell(event)
     for listener in night.listeners {
       was_asleep = listener.diary.last()?.heard is none
-      said = remark(listener)
-      if was_asleep { expect (said is not none) == listener.is_awake() }
+      said = remarks([listener])
+      if was_asleep { expect (not said.is_empty()) == listener.is_awake() }
     }
   }
+}
+
+test "stokers who share a guess don't repeat it" {
+  var night = Night.new(1)
+  for event in [Event.vow(:rook, :nell), :peril(:nell)] { _ = night.tell(event) }
+  said = remarks(night.listeners)
+  expect said.size == 4 and said.count(line => line.contains("Nell will get out of it")) == 1
+  expect said[1..].all(line => line.contains("Dolly"))
 }
