@@ -1,6 +1,7 @@
 // Keep the Stokers Awake. This module reads and prints the lines, and the others use no ports.
 import cli
 import io
+import ./account
 import ./command { Mistake }
 import ./night { Night }
 import ./page { Page }
@@ -60,5 +61,6 @@ fn main() -> u8 {
   }
 
   play(edit night) catch e { return io.report(1, "stokers: {e}") }
+  show(account.account(night))
   0
 }

@@ -48,3 +48,10 @@ test "nothing is read once the steam is gone" with scenarios {
 test "a seed that isn't a number is refused" with scenarios {
   scenarios.run(main, autostart: false, () => { expect run_command("--seed x").exit_code == 2 })
 }
+
+test "quitting, or the end of the input, still gives the tale and its loose ends" with scenarios {
+  output = transcript("theft vera\nperil nell\nescape nell\n" + each("quit\n", ""))
+  expect output.contains("At 11:00 pm you climb the ladder")
+  expect output.contains(" 1. In the dead of night a window stood open")
+  expect output.ends_with("=\n#1 Who stole Vera's sapphire?\n")
+}

@@ -26,6 +26,11 @@ pub fn Night.is_over(self) -> Bool { @is_dawn() or @steam == 0 }
 
 pub fn Night.is_won(self) -> Bool { @is_dawn() and @steam > 0 }
 
+// Added up over the whole crew.
+pub fn Night.scenes_slept(self) -> Int {
+  @listeners.sum(listener => listener.diary.count(entry => entry.heard is none))
+}
+
 // Plays one turn, and returns the questions that it closed.
 pub fn Night.tell(edit self, event: Event) -> List<Question> {
   require not @is_over()

@@ -1,4 +1,4 @@
-import ./tellers { Teller, play, scenes_slept }
+import ./tellers { Teller, play }
 
 test "droning, never answering and answering at once all lose" (seed: u16) {
   for teller in [Teller.droner, Teller.hoarder, Teller.blurter] {
@@ -12,8 +12,8 @@ test "weaving reaches dawn, and watching the crew keeps more of them awake" {
     woven = play(:weaver, seed)
     watched = play(:watchful, seed)
     expect woven.is_won() and watched.is_won() and watched.tale.events.size == 24
-    slept_weaving += scenes_slept(woven)
-    slept_watching += scenes_slept(watched)
+    slept_weaving += woven.scenes_slept()
+    slept_watching += watched.scenes_slept()
   }
 
   expect slept_watching < slept_weaving

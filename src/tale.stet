@@ -54,6 +54,14 @@ pub fn Tale.loose_ends(self) -> List<Question> {
   @questions().filter(question => @is_open(question))
 }
 
+// The questions that `tell` returned for this scene.
+pub fn Tale.closed_in(self, scene: Int) -> List<Question> {
+  require 0 <= scene < @events.size
+
+  earlier = Tale { events: @events[..scene] }
+  earlier.loose_ends().filter(question => @events[scene].answers(question))
+}
+
 // Adds the event, and returns the questions that it closed.
 pub fn Tale.tell(edit self, event: Event) -> List<Question> {
   claim fails == ((old self).refusal(event) is not none)

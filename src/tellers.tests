@@ -18,10 +18,6 @@ pub fn play(teller: Teller, seed: Int) -> Night {
   night
 }
 
-pub fn scenes_slept(night: Night) -> Int {
-  night.listeners.sum(listener => listener.diary.count(entry => entry.heard is none))
-}
-
 fn next_event(teller: Teller, night: Night, edit rng: random.Rng) -> Event {
   choice = match teller {
     :droner => Event.stall

@@ -1,0 +1,163 @@
+// What the storyteller takes away: the tale, how each stoker took it, and the loose ends.
+import ./listener { Entry, Listener, Verdict }
+import ./night { Night }
+import ./page { Page }
+import ./prose
+import ./screen
+import ./tale { Tale }
+
+// A scene that wakes a stoker up by this much has made them lean in.
+const leaning_gain = 3
+
+pub fn account(night: Night) -> Page {
+  var page = Page.new()
+  add_ending(edit page, night)
+  if not night.tale.events.is_empty() {
+    add_tale(edit page, night.tale)
+    add_chart(edit page, night)
+    for listener in night.listeners { add_listener(edit page, listener) }
+    add_advice(edit page, night)
+  }
+
+  add_loose_ends(edit page, night.tale)
+  page
+}
+
+fn add_ending(edit page: Page, night: Night) {
+  time = screen.clock(night.tale.events.size)
+  if night.is_won() {
+    page.heading("DAWN")
+    page.paragraph("Gray light comes down the ventilator, and the Halcyon steams into port.")
+    page.paragraph(match night.scenes_slept() {
+      0 => "Not one stoker closed an eye. They'll be telling this on other ships."
+      1..=6 => "There was a nap or two, but you have a bucket here whenever you want it."
+      else => "It was a near thing, and there was a good deal of snoring."
+    })
+  } else if night.is_over() {
+    page.heading("ADRIFT")
+    page.paragraph("At {time} the needle touches zero and the engine stops, short of port.")
+  } else {
+    page.heading("BROKEN OFF")
+    page.paragraph("At {time} you climb the ladder, and leave the stokers to their coal.")
+  }
+}
+
+fn add_tale(edit page: Page, tale: Tale) {
+  page.heading("Your tale")
+  for scene, event in tale.events {
+    text = prose.narrate(event, tale.closed_in(scene), scene)
+    page.paragraph(text, lead: "{scene + 1}. ".pad_start(4))
+  }
+}
+
+fn add_chart(edit page: Page, night: Night) {
+  page.heading("How they listened")
+  numbers = List.filled_by(night.tale.events.size, scene => "{scene + 1}".pad_start(3))
+  page.line("Scene{numbers.join("")}")
+  for listener in night.listeners {
+    marks = listener.diary.map(entry => "  {mark(entry)}")
+    page.line("{listener.taste.stoker.title.pad_end(5)}{marks.join("")}")
+  }
+
+  page.line("(! leaned in, - listened, . flagged, v nodded off, z asleep)")
+}
+
+fn mark(entry: Entry) -> Str {
+  if entry.heard is none { return "z" }
+  if entry.reactions.has(:nods_off) { return "v" }
+  if entry.gain >= leaning_gain { "!" } else if entry.gain >= -1 { "-" } else { "." }
+}
+
+fn add_listener(edit page: Page, listener: Listener) {
+  guessed =
+    listener.diary.flat_map(entry => entry.payoffs).filter(payoff => payoff.guess is not none)
+  right = listener.diary.sum(entry => {
+    entry.payoffs.count(
+      payoff => payoff.guess is some(made)
+        and entry.heard?.answer_to(payoff.question) == made.answer
+    )
+  })
+
+  page.line()
+  tally = if guessed.is_empty() {
+    "had no guess settled"
+  } else {
+    "guessed {right} of {guessed.size} right"
+  }
+
+  page.line("{listener.taste.stoker}, who cared about {listener.taste.favorite}, {tally}.")
+  for scene, entry in listener.diary {
+    if turning_point(entry) is some(text) {
+      page.paragraph(text, lead: "{scene + 1}. ".pad_start(6))
+    }
+  }
+}
+
+fn turning_point(entry: Entry) -> Text? {
+  event = try entry.heard
+  if entry.reactions.has(:nods_off) {
+    return "Nodded off during {prose.mention(event)}, {cause_of_sleep(entry)}."
+  }
+
+  if entry.gain < leaning_gain { return none }
+  best = entry.payoffs.max_by(payoff => payoff.thrill) else panic("suspense alone isn't enough")
+  "Leaned in at {prose.mention(event)}, {cause_of_thrill(best.verdict)}."
+}
+
+fn cause_of_sleep(entry: Entry) -> Text {
+  for reaction in entry.reactions {
+    match reaction {
+      :gives_up(question) => return "tired of waiting on {prose.topic(question)}"
+      :muddled => return "lost among too many questions"
+      :bored => return "with nothing happening"
+      else => {}
+    }
+  }
+
+  "too long without a satisfying answer"
+}
+
+fn cause_of_thrill(verdict: Verdict) -> Str {
+  match verdict {
+    :twist => "thoroughly misled"
+    :called_it => "proud to have seen it coming"
+    :surprised => "taken by surprise"
+    :too_soon | :too_late => panic("a mistimed answer thrills nobody")
+  }
+}
+
+// Names the fault that the crew met most often.
+fn add_advice(edit page: Page, night: Night) {
+  entries = night.listeners.flat_map(listener => listener.diary)
+  reactions = entries.flat_map(entry => entry.reactions)
+  payoffs = entries.flat_map(entry => entry.payoffs)
+  faults = [
+    (
+      reactions.count(reaction => reaction is :gives_up(_)),
+      "Questions were left until someone gave up. Answer the oldest sooner, or remind them of it.",
+    ),
+    (
+      payoffs.count(payoff => payoff.verdict == :too_soon),
+      "Answers came before anyone had time to wonder. Put a scene or two in between.",
+    ),
+    (
+      reactions.count(reaction => reaction == :muddled),
+      "Too many questions were open at once. Close one before you raise a fifth.",
+    ),
+    (
+      reactions.count(reaction => reaction == :bored),
+      "There were scenes with nothing to wait for. Raise the next question before you answer the last.",
+    ),
+  ]
+
+  if faults.max_by(((times, _)) => times) is some((times, advice)) and times > 0 {
+    page.line()
+    page.paragraph(advice, lead: "For next time: ")
+  }
+}
+
+fn add_loose_ends(edit page: Page, tale: Tale) {
+  page.heading("Loose ends")
+  if tale.loose_ends().is_empty() { page.line("None.") }
+  for question in tale.loose_ends() { page.line(screen.numbered(tale, question)) }
+}

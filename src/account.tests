@@ -1,0 +1,60 @@
+import ./plot { Event, Question }
+import ./tellers { Teller, play }
+
+fn account_of(events: [Event]) -> Text {
+  var night = Night.new(1)
+  for event in events { _ = night.tell(event) }
+  account(night).text()
+}
+
+fn unwrapped(text: Str) -> Text { text.words().list().join(" ") }
+
+test "the account says where a stoker leaned in, and why" {
+  text = account_of([:theft(:vera), :clue(:rook), :arrest(:moss, :vera)])
+  expect text.contains(
+    "Kwame, who cared about Rook, guessed 0 of 1 right.\n   3. Leaned in at Moss's arrest, thoroughly misled.\n"
+  )
+  expect account_of([:theft(:vera), :clue(:rook), :arrest(:rook, :vera)])
+    .contains("Kwame, who cared about Rook, guessed 1 of 1 right.")
+}
+
+test "the account says where a stoker nodded off, and why" {
+  text = account(play(:droner, 1)).text()
+  expect text.contains("== ADRIFT") and text.contains("Finn   .  .  v  z  z  z\n")
+  expect text.contains("   3. Nodded off during the scenery, with nothing happening.\n")
+  expect text.contains("For next time: There were scenes with nothing to wait for.")
+}
+
+test "the account matches what was seen during the night" (teller: Teller, seed: u16) {
+  var night = Night.new(seed), told = "", open = List<Question>(), slept = Set<(Text, Int)>()
+  for scene, event in play(teller, seed).tale.events {
+    for listener in night.listeners.filter(listener => not listener.is_awake()) {
+      slept.add((listener.taste.stoker.title, scene))
+    }
+
+    closed = night.tell(event)
+    told.add(" {scene + 1}. {prose.narrate(event, closed, scene)}")
+    open.retain(question => not closed.has(question))
+    if event.raises() is some(question) { open.push(question) }
+    for page in [screen.scene(night, closed), screen.status(night), screen.questions(night)] {
+      expect page.text().lines().all(line => line.size < 80)
+    }
+  }
+
+  text = account(night).text()
+  lines = text.lines()
+  expect lines.all(line => line.size < 80)
+  expect unwrapped(text).contains("={told} ==")
+  expect text.contains("== DAWN") == night.is_won()
+
+  chart = lines.find_where(line => line.starts_with("Scene ")) else panic("there's a chart")
+  for row in lines[chart + 1..chart + 5] {
+    marks = row.words().list()
+    expect marks.size == 1 + night.tale.events.size
+    for scene, mark in marks[1..] { expect (mark == "z") == slept.has((marks[0], scene)) }
+  }
+
+  heading = lines.find_where(line => line.starts_with("== Loose ends")) else panic("it's listed")
+  listed = lines[heading + 1..].filter_map(line => line.cut(' ').1)
+  expect listed.join("\n") == open.map(question => prose.ask(question)).join("\n")
+}
