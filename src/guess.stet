@@ -13,12 +13,20 @@ pub fn guess(taste: Taste, heard: [Event], question: Question) -> Guess? {
     not heard.has(:death(who)) and not question.is_about(who)
   }
 
+  evidence = without_old_clues(heard, question)
   answer = try possible_answers(heard, question).max_by(answer => {
-    hunch(taste, question, answer) + heard.sum(event => support(taste, event, question, answer))
+    hunch(taste, question, answer) + evidence.sum(event => support(taste, event, question, answer))
   })
 
-  reasons = heard.filter(event => support(taste, event, question, answer) > 0)
+  reasons = evidence.filter(event => support(taste, event, question, answer) > 0)
   Guess { answer, because: reasons.max_by(event => support(taste, event, question, answer)) }
+}
+
+// A clue from before the stoker heard of this mystery belongs to another one.
+fn without_old_clues(heard: [Event], question: Question) -> List<Event> {
+  start = heard.find_where(event => event.raises() == question or event == :remind(question))
+    else heard.size
+  heard[..start].filter(event => event is not :clue(_)) + heard[start..]
 }
 
 fn possible_answers(heard: [Event], question: Question) -> List<Answer> {

@@ -13,6 +13,11 @@ test "a clue sways Kwame, and puts Olaf off" {
   expect guess(olaf, [:theft(:vera), :clue(:moss)], :thief(:vera))?.answer != :it_was(:moss)
 }
 
+test "a clue in one mystery doesn't carry over to a later one" {
+  heard: List<Event> = [:theft(:vera), :clue(:rook), :theft(:jude)]
+  expect guess(kwame, heard, :thief(:jude)) == Guess { answer: :it_was(:moss), because: none }
+}
+
 test "Dolly hopes and Olaf doubts, until he hears a vow" {
   question = Question.survival(:jude, :mishap)
   expect guess(dolly, [:peril(:jude)], question)?.answer == :yes
