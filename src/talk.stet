@@ -23,7 +23,9 @@ fn remark(listener: Listener, edit spoken: List<Spoken>) -> Text? {
   if entry.reactions.has(:nods_off) { return nodding_off(stoker) }
 
   var words = List<Text>()
-  if entry.payoffs.max_by(payoff => payoff.thrill) is some(best) {
+  if entry.heard == :death(listener.taste.favorite) {
+    words.push(grief(stoker, listener.taste.favorite.title))
+  } else if entry.payoffs.max_by(payoff => payoff.thrill) is some(best) {
     words.push(cheer(listener, best))
   }
 
@@ -128,7 +130,10 @@ fn cheer(listener: Listener, payoff: Payoff) -> Text {
     (:too_soon, :olaf) => "That was quick."
     (:too_soon, :kwame) => "You might have let us think."
     (:too_soon, :finn) => "What, already?"
-    (:too_late, _) => "Bit late. I'd stopped caring about {topic}."
+    (:too_late, :dolly) => "Oh, {topic}. I'd quite forgotten."
+    (:too_late, :olaf) => "Bit late."
+    (:too_late, :kwame) => "That would have interested me an hour ago."
+    (:too_late, :finn) => "Are we still on {topic}?"
     (:called_it, :dolly) =>
       pick(scene, ["I knew it!", "There! Didn't I say?", "My heart told me so."])
     (:called_it, :olaf) => pick(scene, ["Told you.", "Ha. Pay up.", "As I said."])
@@ -168,6 +173,13 @@ table shout(stoker: Stoker, decoy: Str) -> Text {
   :olaf  | _ => "THE DEVIL! You had me, with {decoy}."
   :kwame | _ => "OF COURSE! I read too much into {decoy}!"
   :finn  | _ => "WHAT! But what about {decoy}?"
+}
+
+table grief(stoker: Stoker, favorite: Str) -> Text {
+  :dolly | _ => "Not {favorite}! Oh, you wicked creature."
+  :olaf  | _ => "{favorite}? No. It's only coal dust in my eye."
+  :kwame | _ => "I had hoped {favorite} would last the night."
+  :finn  | _ => "You can't kill {favorite}! Take it back!"
 }
 
 table giving_up(stoker: Stoker, topic: Str) -> Text {

@@ -27,6 +27,13 @@ test "a stoker says nothing about a question that's nothing to them" {
   expect remarks([listener]) == []
 }
 
+test "a stoker mourns their favorite, and doesn't cheer" {
+  var listener = kwame()
+  listener.listen(:peril(:nell), [])
+  listener.listen(:death(:nell), [:survival(:nell, :mishap)])
+  expect remarks([listener]) == ["Kwame: \"I had hoped Nell would last the night.\""]
+}
+
 test "a sleeper is silent until they wake" (seed: u16) {
   var night = Night.new(seed)
   for event in play(Teller.rambler, seed).tale.events {
