@@ -2,6 +2,7 @@
 import ./crew { Taste }
 import ./guess { Guess }
 import ./plot { Event, Question }
+import ./tale { has_no_repeats }
 
 pub const max_alertness = 20
 const starting_alertness = 12
@@ -47,6 +48,12 @@ pub type Reaction =
   | wakes
   | roused
 
+// The entry pays only for questions in `closed`, and for none of them twice.
+pub spec fn Entry.pays_within(self, closed: [Question]) -> Bool {
+  @payoffs.all(payoff => closed.has(payoff.question))
+    and has_no_repeats(@payoffs.map(payoff => payoff.question))
+}
+
 pub fn Listener.new(taste: Taste) -> Listener { Listener { taste } }
 
 pub fn Listener.is_awake(self) -> Bool { @nap_left == 0 }
@@ -60,6 +67,13 @@ pub fn Listener.guess(self, question: Question) -> Guess? {
   }
 
   guess.guess(@taste, @heard(), question)
+}
+
+// Nothing but a stoker's taste and what they heard goes into a guess.
+pub proof fn same_hearing_same_guess(a: Listener, b: Listener, question: Question) {
+  require a.taste == b.taste
+  require a.diary.filter_map(entry => entry.heard) == b.diary.filter_map(entry => entry.heard)
+  claim a.guess(question) == b.guess(question)
 }
 
 // How much the stoker cares about a question while it's fresh, from 1 to 4.
@@ -117,6 +131,9 @@ fn Listener.payoff(self, question: Question, event: Event) -> Payoff? {
 // Hears a scene, which closed the questions in `closed`.
 pub fn Listener.listen(edit self, event: Event, closed: [Question]) {
   require @is_awake()
+  claim @diary.size == old @diary.size + 1 and @diary[..old @diary.size] == old @diary
+  claim @diary[old @diary.size].heard == event
+  claim if has_no_repeats(closed) { @diary[old @diary.size].pays_within(closed) }
 
   scene = @diary.size
   payoffs = closed.filter_map(question => @payoff(question, event))
@@ -153,6 +170,8 @@ pub fn Listener.listen(edit self, event: Event, closed: [Question]) {
 // Sleeps through a scene. A shout wakes the stoker, but too late to hear it.
 pub fn Listener.sleep(edit self, is_shouted_at: Bool) {
   require not @is_awake()
+  claim @diary.size == old @diary.size + 1 and @diary[..old @diary.size] == old @diary
+  claim @diary[old @diary.size].heard is none and @diary[old @diary.size].payoffs == []
 
   @nap_left = if is_shouted_at { 0 } else { @nap_left - 1 }
   var reactions = List<Reaction>()

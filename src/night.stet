@@ -1,8 +1,8 @@
 // The whole game: the tale, the crew who hear it, and the steam that they keep up.
 import ./crew
-import ./listener { Listener }
+import ./listener { Entry, Listener }
 import ./plot { Event, Question }
-import ./tale { Tale }
+import ./tale { Tale, closes, has_no_repeats }
 
 // Twenty minutes each, from ten at night until six.
 pub const scenes_until_dawn = 24
@@ -14,6 +14,31 @@ pub type Night {
   pub readonly tale: Tale,
   pub readonly listeners: List<Listener>,
   pub readonly steam: Steam = max_steam,
+}
+  claim every listener in @listeners { is_true_diary(listener.diary, @tale.events) }
+
+// Each scene was heard as it was told or not at all, and paid only for questions that it closed.
+spec fn is_true_diary(diary: [Entry], events: [Event]) -> Bool {
+  diary.size == events.size and every scene, entry in diary {
+    (entry.heard is none or entry.heard == events[scene])
+      and entry.payoffs.all(payoff => closes(events, scene, payoff.question))
+      and has_no_repeats(entry.payoffs.map(payoff => payoff.question))
+  }
+}
+
+// Two payoffs that a stoker got for the same question are one and the same.
+pub proof fn pays_only_once(night: Night, stoker: Int, a: (Int, Int), b: (Int, Int)) {
+  require 0 <= stoker < night.listeners.size
+
+  spec diary = night.listeners[stoker].diary
+
+  require 0 <= a.0 < diary.size, 0 <= a.1 < diary[a.0].payoffs.size
+  require 0 <= b.0 < diary.size, 0 <= b.1 < diary[b.0].payoffs.size
+  require diary[a.0].payoffs[a.1].question == diary[b.0].payoffs[b.1].question
+
+  claim a == b
+
+  tale.closes_only_once(night.tale, diary[a.0].payoffs[a.1].question, a.0, b.0)
 }
 
 pub fn Night.new(seed: Int) -> Night {
@@ -34,16 +59,36 @@ pub fn Night.scenes_slept(self) -> Int {
 // Plays one turn, and returns the questions that it closed.
 pub fn Night.tell(edit self, event: Event) -> List<Question> {
   require not @is_over()
+  claim fails == ((old @tale).refusal(event) is not none)
+  claim if fails { identical(self, old self) }
+  claim if succeeds { @tale.events == old @tale.events + [event] }
+
+  // Just those who were awake when the scene began have heard it.
+  claim if succeeds {
+    @listeners.size == old @listeners.size
+      and every at, before in old @listeners { has_attended(before, @listeners[at], event, result) }
+  }
 
   closed = @tale.tell(event)
   shovels = @listeners.count(listener => listener.is_awake())
   is_shouting = @listeners.any(listener => listener.shouts_at(event, closed))
-  for edit listener in @listeners {
+  spec before = @listeners
+  for at, edit listener in @listeners {
+    invariant every done in 0..at { has_attended(before[done], @listeners[done], event, closed) }
+
     if listener.is_awake() { listener.listen(event, closed) } else { listener.sleep(is_shouting) }
   }
 
   @steam = (@steam + steam_made(shovels)).clamp(0, max_steam)
   closed
+}
+
+spec fn has_attended(before: Listener, after: Listener, event: Event, closed: [Question]) -> Bool {
+  scene = before.diary.size
+  after.diary.size == scene + 1
+    and after.diary[..scene] == before.diary
+    and after.diary[scene].heard == (if before.is_awake() { event } else { none })
+    and after.diary[scene].pays_within(closed)
 }
 
 // It takes three shovels just to hold the pressure.

@@ -24,12 +24,30 @@ pub spec fn is_raised(events: [Event], question: Question) -> Bool {
   any event in events { event.raises() == question }
 }
 
+pub spec fn has_no_repeats(questions: [Question]) -> Bool {
+  every at in 0..questions.size {
+    every earlier in 0..at { questions[earlier] != questions[at] }
+  }
+}
+
 // An event raised the question, and none since has answered it.
 pub spec fn is_unanswered(events: [Event], question: Question) -> Bool {
   any raised in 0..events.size {
     events[raised].raises() == question
       and every later in raised + 1..events.size { not events[later].answers(question) }
   }
+}
+
+// The question was open before this scene, and the scene answered it.
+pub spec fn closes(events: [Event], scene: Int, question: Question) -> Bool {
+  0 <= scene < events.size
+    and is_unanswered(events[..scene], question)
+    and events[scene].answers(question)
+}
+
+pub proof fn closes_only_once(tale: Tale, question: Question, first: Int, second: Int) {
+  require closes(tale.events, first, question), closes(tale.events, second, question)
+  claim first == second
 }
 
 pub fn Tale.new() -> Tale { Tale {} }
@@ -46,10 +64,27 @@ pub fn Tale.is_open(self, question: Question) -> Bool {
 }
 
 // Every question that was ever raised, oldest first.
-pub fn Tale.questions(self) -> List<Question> { @events.filter_map(event => event.raises()) }
+pub fn Tale.questions(self) -> List<Question> {
+  claim every question: Question { result.has(question) == is_raised(@events, question) }
+  claim has_no_repeats(result)
+
+  var questions = List<Question>()
+  for scene, event in @events {
+    invariant every question: Question {
+      questions.has(question) == is_raised(@events[..scene], question)
+    }
+
+    invariant has_no_repeats(questions)
+
+    if event.raises() is some(question) { questions.push(question) }
+  }
+
+  questions
+}
 
 pub fn Tale.loose_ends(self) -> List<Question> {
   claim every question: Question { result.has(question) == is_unanswered(@events, question) }
+  claim has_no_repeats(result)
 
   @questions().filter(question => @is_open(question))
 }
@@ -57,6 +92,7 @@ pub fn Tale.loose_ends(self) -> List<Question> {
 // The questions that `tell` returned for this scene.
 pub fn Tale.closed_in(self, scene: Int) -> List<Question> {
   require 0 <= scene < @events.size
+  claim every question: Question { result.has(question) == closes(@events, scene, question) }
 
   earlier = Tale { events: @events[..scene] }
   earlier.loose_ends().filter(question => @events[scene].answers(question))
@@ -66,6 +102,7 @@ pub fn Tale.closed_in(self, scene: Int) -> List<Question> {
 pub fn Tale.tell(edit self, event: Event) -> List<Question> {
   claim fails == ((old self).refusal(event) is not none)
   claim @events == if succeeds { old @events + [event] } else { old @events }
+  claim if succeeds { has_no_repeats(result) }
   claim if succeeds {
     every question: Question {
       result.has(question) == (is_unanswered(old @events, question) and event.answers(question))
