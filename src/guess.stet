@@ -80,7 +80,7 @@ fn omen(event: Event, question: Question) -> Int {
     (:loyalty(maker, _), :rescue(a, _)) if a == maker => 3
     (:loyalty(maker, _), :betray(a, _) | :arrest(a, _)) if a == maker => -4
     (:loyalty(maker, ward), :betray(a, b) | :spurn(a, b)) if a == ward and b == maker => -3
-    (:courtship(suitor, beloved), :love(a, b)) if a == beloved => if b == suitor { 4 } else { -4 }
+    (:courtship(_, beloved), :love(a, _)) if a == beloved => -4
     (:courtship(suitor, beloved), :love(a, b)) if a != suitor and b == beloved => -2
     (:courtship(_, _), :rescue(a, b) | :vow(a, b))
       if question.is_about(a) and question.is_about(b) => 3

@@ -68,7 +68,7 @@ test "a question that was slept through pays nothing, unless it's recalled" {
 }
 
 test "an answer that was slept through isn't paid by a later event" {
-  events: List<Event> = [:love(:jude, :vera), :spurn(:vera, :jude), :wed(:jude, :vera)]
+  events: List<Event> = [:love(:jude, :vera), :spurn(:vera, :jude), :wed(:moss, :vera)]
   expect after(kwame, events[..2], asleep: [1]).followed() == [:courtship(:jude, :vera)]
   expect after(kwame, events, asleep: [1]).verdicts() == []
 }

@@ -170,6 +170,7 @@ pub fn refusal(refusal: Refusal) -> Text {
     :in_danger(who) => "{who} is in danger. Settle that first."
     :safe(who) => "{who} isn't in any danger."
     :married(who) => "{who} has married, and nobody in this tale marries twice."
+    :spurned(beloved, suitor) => "{beloved} told {suitor} no, and meant it."
     :no_mystery(suspect) => "There's no open mystery in which {suspect} could be a suspect."
     :not_open(question) => "That question isn't open: {prose.ask(question)}"
     :already_asked(question) => "You've asked that already: {prose.ask(question)}"

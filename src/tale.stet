@@ -16,6 +16,7 @@ pub type Refusal =
   | in_danger(Character)
   | safe(Character)
   | married(Character)
+  | spurned(beloved: Character, suitor: Character)
   | no_mystery(suspect: Character)
   | not_open(Question)
   | already_asked(Question)
@@ -120,19 +121,24 @@ pub fn Tale.refusal(self, event: Event) -> Refusal? {
     return :already_asked(question)
   }
 
+  // Whether B will marry A is the same question as whether A will marry B.
+  if event is :love(a, b) and @opening_scene(:courtship(b, a)) is not none {
+    return :already_asked(:courtship(b, a))
+  }
+
   if event.pair() is some((a, b)) and a == b { return :same_person }
 
   match event {
     :theft(who) | :disguise(who) => @unless_alive(who)
     :peril(who) => @unless_free(who)
     :vow(maker, ward) => @unless_alive(maker) else @unless_alive(ward)
-    :love(a, b) => @unless_alive(a) else @unless_alive(b) else @unless_single(a, b)
+    :love(a, b) => @unless_alive(a) else @unless_alive(b) else @unless_eligible(a, b)
     :betray(traitor, wronged) => @unless_free(traitor) else @unless_alive(wronged)
     :arrest(thief, victim) => @unless_open(:thief(victim)) else @unless_free(thief)
     :unmask(who, followed) => @unless_open(:stranger(followed)) else @unless_free(who)
     :rescue(hero, saved) => @unless_in_danger(saved) else @unless_free(hero)
     :escape(who) | :death(who) => @unless_in_danger(who)
-    :wed(a, b) => @unless_free(a) else @unless_free(b) else @unless_single(a, b)
+    :wed(a, b) => @unless_free(a) else @unless_free(b) else @unless_eligible(a, b)
     :spurn(beloved, suitor) => @unless_open(:courtship(suitor, beloved))
     :revenge(a, b) => @unless_open(:grudge(a, b)) else @unless_free(a) else @unless_free(b)
     :forgive(a, b) => @unless_open(:grudge(a, b))
@@ -163,8 +169,13 @@ fn Tale.unless_in_danger(self, who: Character) -> Refusal? {
   if @is_in_danger(who) { none } else { @unless_alive(who) else Refusal.safe(who) }
 }
 
-fn Tale.unless_single(self, a: Character, b: Character) -> Refusal? {
-  if @is_married(a) { :married(a) } else if @is_married(b) { :married(b) } else { none }
+// A courtship that was answered with a no must stay that way.
+fn Tale.unless_eligible(self, a: Character, b: Character) -> Refusal? {
+  if @is_married(a) { return :married(a) }
+  if @is_married(b) { return :married(b) }
+  if @events.has(:spurn(a, b)) { return :spurned(a, b) }
+  if @events.has(:spurn(b, a)) { return :spurned(b, a) }
+  none
 }
 
 fn Tale.unless_open(self, question: Question) -> Refusal? {

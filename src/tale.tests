@@ -30,6 +30,31 @@ test "an event that makes no sense is refused" {
   expect tale.refusal(:peril(:nell)) == :already_asked(:survival(:nell, :mishap))
 }
 
+test "a couple's marriage is one question, whoever asks it" {
+  expect tale_of([:love(:jude, :vera)]).refusal(:love(:vera, :jude))
+    == :already_asked(:courtship(:jude, :vera))
+}
+
+test "a spurned suitor can't marry the beloved after all" {
+  tale = tale_of([:love(:jude, :vera), :spurn(:vera, :jude)])
+  expect tale.refusal(each(Event.wed(:jude, :vera), Event.wed(:vera, :jude)))
+    == :spurned(:vera, :jude)
+}
+
+test "what an answer ruled out can never be told" (seed: u16) {
+  tale = random_tale(seed, 24)
+  allowed = allowed_events(tale)
+  for scene, event in tale.events {
+    for question in tale.closed_in(scene) {
+      // A yes can't be undone, and a broken vow stays broken whatever its maker does next.
+      if event.answer_to(question) == :yes or question is :loyalty(_, _) { continue }
+      for later in tale.events[scene + 1..] + allowed {
+        expect later.answer_to(question) is none | some(:no)
+      }
+    }
+  }
+}
+
 test "the loose ends match a list that's kept by hand, and nothing closes twice" (seed: u16) {
   var tale = Tale.new(), open = List<Question>(), paid = Set<Question>()
   for event in random_tale(seed, 24).events {
