@@ -1,7 +1,7 @@
 # Notes
 
 ## Open questions about the spec
-- **May a question be asked again once it's answered?** I took "pays off only once" strictly, so no: an event that would raise the same question a second time is refused.
+- **May a question be asked again once it's answered?** I took "pays off only once" strictly, so no: an event that would raise the same question a second time is refused. "Will A marry B?" and "Will B marry A?" count as one question.
 - **Does a stoker who slept through an answer learn it?** I decided not. They go on wondering and guessing, and a later event can't pay them for it.
 - **What if the crew can't be kept going?** The night ends early, when the steam runs out. The tale, the account and the loose ends are still printed, as they are if the player quits.
 
@@ -12,3 +12,19 @@
 4. The loose ends at dawn are exactly the questions that were opened and never closed.
 5. A line that the game refuses costs me nothing: no time passes, and the tale stays as it was.
 6. The finished tale is the one that I told, and the account shows who was really asleep for each scene.
+
+## Other rules
+- A night has 24 scenes. Steam starts at its maximum of 8, and changes each scene by the number of stokers awake, less three. At 0 the night is lost, even in the last scene.
+- One event can answer several questions, and a betrayal, an arrest or a revenge raises a new one too.
+- A death answers no to every vow, courtship and grudge that the dead one is part of, but solves no mystery. The dead can't act or be found guilty, so a mystery can outlive all its suspects.
+- Only someone in danger can die. They can't rescue, betray, marry, take revenge, be unmasked or meet a second danger until theirs is settled.
+- Nobody marries twice, or marries after one of the two has spurned the other.
+- Alertness runs from 0 to 20, and starts at 12. A scene costs 3, then 4 from scene 9, and 5 from scene 17.
+- Each scene, a stoker gains their care for the best question that they follow: 1, plus 2 if it's about their favorite, plus 1 if it's their kind of story.
+- An answer pays that care, plus 1 for each two scenes waited (at most 3), plus 2 for a twist. It pays nothing in the very next scene, after the stoker has given up, or if they never heard the question.
+- A twist is a wrong guess that had a reason in the tale. Its shout wakes the sleepers, too late to hear that scene.
+- Finn gives up on a question after 4 scenes, Dolly and Olaf after 6, and Kwame after 8. The first clue or reminder that recalls it starts the count again, and later ones don't.
+- Giving up on a question costs 2, and so does following more than four. Scenery, or a scene with nothing to wait for, costs 1.
+- At 0 alertness a stoker sleeps through three scenes, and wakes at 8. A reminder tells them of a question that they slept through.
+- A clue counts only in the mysteries that the stoker had already heard of.
+- The exit code is 0 however the night ends, 1 if the input can't be read, and 2 for a bad option.
