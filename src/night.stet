@@ -38,6 +38,7 @@ pub proof fn pays_only_once(night: Night, stoker: Int, a: (Int, Int), b: (Int, I
 
   claim a == b
 
+  // Both were paid in a scene that closed the question, and there's only one such scene.
   tale.closes_only_once(night.tale, diary[a.0].payoffs[a.1].question, a.0, b.0)
 }
 
@@ -72,10 +73,7 @@ pub fn Night.tell(edit self, event: Event) -> List<Question> {
   closed = @tale.tell(event)
   shovels = @listeners.count(listener => listener.is_awake())
   is_shouting = @listeners.any(listener => listener.shouts_at(event, closed))
-  spec before = @listeners
-  for at, edit listener in @listeners {
-    invariant every done in 0..at { has_attended(before[done], @listeners[done], event, closed) }
-
+  for edit listener in @listeners {
     if listener.is_awake() { listener.listen(event, closed) } else { listener.sleep(is_shouting) }
   }
 

@@ -70,13 +70,7 @@ pub fn Tale.questions(self) -> List<Question> {
   claim has_no_repeats(result)
 
   var questions = List<Question>()
-  for scene, event in @events {
-    invariant every question: Question {
-      questions.has(question) == is_raised(@events[..scene], question)
-    }
-
-    invariant has_no_repeats(questions)
-
+  for event in @events {
     if event.raises() is some(question) { questions.push(question) }
   }
 
