@@ -66,6 +66,11 @@ pub fn Listener.guess(self, question: Question) -> Guess? {
     any entry in @diary { entry.heard == reason }
   }
 
+  // They never suspect someone whose death they heard.
+  claim if result is some(made) and made.answer is :it_was(who) {
+    every entry in @diary { entry.heard != :death(who) }
+  }
+
   guess.guess(@taste, @heard(), question)
 }
 
