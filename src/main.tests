@@ -55,3 +55,11 @@ test "quitting, or the end of the input, still gives the tale and its loose ends
   expect output.contains(" 1. In the dead of night a window stood open")
   expect output.ends_with("=\n#1 Who stole Vera's sapphire?\n")
 }
+
+const traitors_vow = "betray nell jude\nvow nell jude\n"
+
+test "a traitor can break a vow, as the game suggests" with scenarios {
+  output = transcript(traitors_vow + "betray nell jude\n")
+  expect output.contains("  To answer: rescue nell jude | betray nell jude\n")
+  expect output.contains("Answered #2 Will Nell keep her vow to save Jude? No.\n")
+}
