@@ -1,3 +1,6 @@
+import ./samples { random_tale }
+import ./tale { Tale }
+
 test "case and spacing don't matter" {
   expect parse("  Rescue\tROOK  nell ", []) == :tell(:rescue(:rook, :nell))
   expect parse(" ", []) == :blank
@@ -26,6 +29,19 @@ test "each verb makes the event of its own name, with the names in order" (verb:
 test "every suggested line answers its question" (question: Question, who: Character) {
   for line in ways_to_answer(question) {
     expect parse(line.replace("WHO", who.name), []) is :tell(event) and event.answers(question)
+  }
+}
+
+test "a suggested line is never refused as asked already" (seed: u16) {
+  var tale = Tale.new()
+  for told in random_tale(seed, 24).events {
+    _ = tale.tell(told)
+    for line in tale.loose_ends().flat_map(question => ways_to_answer(question)) {
+      for who in Character.all {
+        expect parse(line.replace("WHO", who.name), []) is :tell(event)
+          and tale.refusal(event) is not some(:already_asked(_))
+      }
+    }
   }
 }
 

@@ -51,6 +51,14 @@ pub proof fn closes_only_once(tale: Tale, question: Question, first: Int, second
   claim first == second
 }
 
+// What was asked earlier never stands in the way of answering an open question. The exception is a
+// revenge that would only break a vow, which the game doesn't suggest, as it needs an open grudge.
+pub proof fn answer_is_never_a_repeat(tale: Tale, question: Question, event: Event) {
+  require is_unanswered(tale.events, question), event.answers(question)
+  require not (question is :loyalty(_, _) and event is :revenge(_, _))
+  claim tale.refusal(event) is not some(:already_asked(_))
+}
+
 pub fn Tale.new() -> Tale { Tale {} }
 
 pub fn Tale.opening_scene(self, question: Question) -> Int? {
