@@ -35,7 +35,7 @@ test "the account matches what was seen during the night" (teller: Teller, seed:
     closed = night.tell(event)
     told.add(" {scene + 1}. {prose.narrate(event, closed, scene)}")
     open.retain(question => not closed.has(question))
-    if event.raises() is some(question) { open.push(question) }
+    if event.poses() is some(question) { open.push(question) }
     for page in [screen.scene(night, closed), screen.status(night), screen.questions(night)] {
       expect page.text().lines().all(line => line.size < 80)
     }

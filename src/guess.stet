@@ -24,7 +24,7 @@ pub fn guess(taste: Taste, heard: [Event], question: Question) -> Guess? {
 
 // A clue from before the stoker heard of this mystery belongs to another one.
 fn without_old_clues(heard: [Event], question: Question) -> List<Event> {
-  start = heard.find_where(event => event.raises() == question or event == :remind(question))
+  start = heard.find_where(event => event.poses() == question or event == :remind(question))
     else heard.size
   heard[..start].filter(event => event is not :clue(_)) + heard[start..]
 }

@@ -190,7 +190,7 @@ pub fn Listener.sleep(edit self, is_shouted_at: Bool) {
 
 // The question that the stoker first hears of in this event. A reminder catches up a sleeper.
 fn Listener.news_in(self, event: Event) -> Question? {
-  question = if event is :remind(recalled) { recalled } else { try event.raises() }
+  question = if event is :remind(recalled) { recalled } else { try event.poses() }
   if @wonders.any(wonder => wonder.question == question) { none } else { question }
 }
 

@@ -1,4 +1,4 @@
-// What can happen in a tale, which question each event raises, and which ones it answers.
+// What can happen in a tale, which question each event poses, and which ones it answers.
 import ./cast { Character }
 
 // Where an event has two characters, the first one acts and the second is acted on.
@@ -34,7 +34,8 @@ pub type Danger = mishap | gallows(robbed: Character) | trap(avenger: Character)
 pub type Answer = yes | no | it_was(Character)
 pub type Genre = mystery | danger | romance | honor
 
-pub fn Event.raises(self) -> Question? {
+// The question that the event raises, unless an earlier scene has raised it.
+pub fn Event.poses(self) -> Question? {
   match self {
     :theft(victim) => :thief(victim)
     :disguise(followed) => :stranger(followed)

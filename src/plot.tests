@@ -20,5 +20,5 @@ test "a wedding answers the couple and their rivals, and nobody else" {
 test "a betrayal breaks a vow, and raises the other one's grudge" {
   betrayal = Event.betray(:rook, :nell)
   expect betrayal.answer_to(:loyalty(:rook, :nell)) == :no
-  expect betrayal.raises() == :grudge(:nell, :rook)
+  expect betrayal.poses() == :grudge(:nell, :rook)
 }

@@ -18,7 +18,7 @@ test "a scene names everyone in the questions that it raises or closes" (seed: u
   for scene, event in random_tale(seed, 24).events {
     var questions = tale.tell(event)
     text = narrate(event, questions, scene)
-    if event.raises() is some(raised) { questions.push(raised) }
+    if event.poses() is some(raised) { questions.push(raised) }
     for who in Character.all {
       if questions.any(question => question.is_about(who)) { expect text.contains(who.title) }
     }

@@ -101,13 +101,13 @@ pub fn scene(night: Night, closed: [Question]) -> Page {
   if not remarks.is_empty() { page.line() }
   for remark in remarks { page.paragraph(remark, lead: "- ") }
 
-  if not closed.is_empty() or event.raises() is not none { page.line() }
+  if not closed.is_empty() or event.poses() is not none { page.line() }
   for question in closed {
     answer = event.answer_to(question) else panic("a question is closed by its answer")
     page.line("Answered {numbered(tale, question)} {prose.state(answer)}")
   }
 
-  if event.raises() is some(question) {
+  if event.poses() is some(question) {
     page.line("Raised {numbered(tale, question)}")
     page.line("  To answer: {ways(question)}")
   }

@@ -6,7 +6,7 @@ import ./plot { Event, Question }
 pub type Tale { pub readonly events: List<Event> = [] }
   // No question is raised twice.
   claim every scene, event in @events {
-    if event.raises() is some(question) { not is_raised(@events[..scene], question) }
+    if event.poses() is some(question) { not is_raised(@events[..scene], question) }
   }
 
 // Why an event can't be told next.
@@ -22,7 +22,7 @@ pub type Refusal =
   | already_asked(Question)
 
 pub spec fn is_raised(events: [Event], question: Question) -> Bool {
-  any event in events { event.raises() == question }
+  any event in events { event.poses() == question }
 }
 
 pub spec fn has_no_repeats(questions: [Question]) -> Bool {
@@ -34,7 +34,7 @@ pub spec fn has_no_repeats(questions: [Question]) -> Bool {
 // An event raised the question, and none since has answered it.
 pub spec fn is_unanswered(events: [Event], question: Question) -> Bool {
   any raised in 0..events.size {
-    events[raised].raises() == question
+    events[raised].poses() == question
       and every later in raised + 1..events.size { not events[later].answers(question) }
   }
 }
@@ -62,7 +62,7 @@ pub proof fn answer_is_never_a_repeat(tale: Tale, question: Question, event: Eve
 pub fn Tale.new() -> Tale { Tale {} }
 
 pub fn Tale.opening_scene(self, question: Question) -> Int? {
-  @events.find_where(event => event.raises() == question)
+  @events.find_where(event => event.poses() == question)
 }
 
 pub fn Tale.is_open(self, question: Question) -> Bool {
@@ -79,7 +79,7 @@ pub fn Tale.questions(self) -> List<Question> {
 
   var questions = List<Question>()
   for event in @events {
-    if event.raises() is some(question) { questions.push(question) }
+    if event.poses() is some(question) { questions.push(question) }
   }
 
   questions
@@ -119,7 +119,7 @@ pub fn Tale.tell(edit self, event: Event) -> List<Question> {
 }
 
 pub fn Tale.refusal(self, event: Event) -> Refusal? {
-  if event.raises() is some(question) and @opening_scene(question) is not none {
+  if event.poses() is some(question) and @opening_scene(question) is not none {
     return :already_asked(question)
   }
 

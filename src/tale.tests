@@ -66,7 +66,7 @@ test "the loose ends match a list that's kept by hand, and nothing closes twice"
     }
 
     open.retain(question => not closed.has(question))
-    if event.raises() is some(question) { open.push(question) }
+    if event.poses() is some(question) { open.push(question) }
     expect tale.loose_ends() == open
   }
 }

@@ -38,7 +38,7 @@ fn woven(night: Night, keep_open: Int) -> List<Event> {
     if open.size >= keep_open {
       event.answers(open[0])
     } else {
-      event.raises() is not none and not open.any(question => event.answers(question))
+      event.poses() is not none and not open.any(question => event.answers(question))
     }
   })
 }
