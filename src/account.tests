@@ -27,6 +27,7 @@ test "the account says where a stoker nodded off, and why" {
 
 test "the account matches what was seen during the night" (teller: Teller, seed: u16) {
   var night = Night.new(seed), told = "", open = List<Question>(), slept = Set<(Text, Int)>()
+  var asked = Set<Question>()
   for scene, event in play(teller, seed).tale.events {
     for listener in night.listeners.filter(listener => not listener.is_awake()) {
       slept.add((listener.taste.stoker.title, scene))
@@ -35,7 +36,11 @@ test "the account matches what was seen during the night" (teller: Teller, seed:
     closed = night.tell(event)
     told.add(" {scene + 1}. {prose.narrate(event, closed, scene)}")
     open.retain(question => not closed.has(question))
-    if event.poses() is some(question) { open.push(question) }
+    if event.poses() is some(question) and not asked.has(question) {
+      asked.add(question)
+      open.push(question)
+    }
+
     for page in [screen.scene(night, closed), screen.status(night), screen.questions(night)] {
       expect page.text().lines().all(line => line.size < 80)
     }

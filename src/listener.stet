@@ -133,8 +133,8 @@ fn Listener.payoff(self, question: Question, event: Event) -> Payoff? {
   Payoff { question, guess: made, verdict, thrill }
 }
 
-// Hears a scene, which closed the questions in `closed`.
-pub fn Listener.listen(edit self, event: Event, closed: [Question]) {
+// Hears a scene, which raised the question in `raised`, if any, and closed those in `closed`.
+pub fn Listener.listen(edit self, event: Event, raised: Question?, closed: [Question]) {
   require @is_awake()
   claim @diary.size == old @diary.size + 1 and @diary[..old @diary.size] == old @diary
   claim @diary[old @diary.size].heard == event
@@ -148,7 +148,7 @@ pub fn Listener.listen(edit self, event: Event, closed: [Question]) {
 
   @wonders.retain(wonder => not event.answers(wonder.question))
   @freshen(event)
-  if @news_in(event) is some(question) {
+  if @news_in(event, raised) is some(question) {
     @wonders.push(Wonder { question, first_heard: scene, fades_at: scene + @taste.stoker.patience })
     reactions.push(:wonders(question))
   }
@@ -189,8 +189,8 @@ pub fn Listener.sleep(edit self, is_shouted_at: Bool) {
 }
 
 // The question that the stoker first hears of in this event. A reminder catches up a sleeper.
-fn Listener.news_in(self, event: Event) -> Question? {
-  question = if event is :remind(recalled) { recalled } else { try event.poses() }
+fn Listener.news_in(self, event: Event, raised: Question?) -> Question? {
+  question = if event is :remind(recalled) { recalled } else { try raised }
   if @wonders.any(wonder => wonder.question == question) { none } else { question }
 }
 

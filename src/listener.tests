@@ -10,7 +10,11 @@ fn after(taste: Taste, events: [Event], asleep: [Int] = []) -> Listener {
   for scene, event in events {
     closed = tale.tell(event)
     listener.nap_left = if asleep.has(scene) { 1 } else { 0 }
-    if listener.is_awake() { listener.listen(event, closed) } else { listener.sleep(false) }
+    if listener.is_awake() {
+      listener.listen(event, tale.raised_in(scene), closed)
+    } else {
+      listener.sleep(false)
+    }
   }
 
   listener
@@ -75,7 +79,7 @@ test "an answer that was slept through isn't paid by a later event" {
 
 test "a bored stoker nods off, and wakes after three scenes or a shout" {
   var listener = Listener.new(finn)
-  while listener.is_awake() { listener.listen(:stall, []) }
+  while listener.is_awake() { listener.listen(:stall, none, []) }
   expect listener.latest().reactions == [:bored, :nods_off]
 
   var shouted_at = copy listener

@@ -71,10 +71,15 @@ pub fn Night.tell(edit self, event: Event) -> List<Question> {
   }
 
   closed = @tale.tell(event)
+  raised = @tale.raised_in(@tale.events.size - 1)
   shovels = @listeners.count(listener => listener.is_awake())
   is_shouting = @listeners.any(listener => listener.shouts_at(event, closed))
   for edit listener in @listeners {
-    if listener.is_awake() { listener.listen(event, closed) } else { listener.sleep(is_shouting) }
+    if listener.is_awake() {
+      listener.listen(event, raised, closed)
+    } else {
+      listener.sleep(is_shouting)
+    }
   }
 
   @steam = (@steam + steam_made(shovels)).clamp(0, max_steam)

@@ -94,6 +94,7 @@ pub fn scene(night: Night, closed: [Question]) -> Page {
   tale = night.tale
   scene = tale.events.size - 1
   event = tale.events[scene]
+  raised = tale.raised_in(scene)
   var page = Page.new()
   page.line()
   page.paragraph(prose.narrate(event, closed, scene), lead: "    ")
@@ -101,13 +102,13 @@ pub fn scene(night: Night, closed: [Question]) -> Page {
   if not remarks.is_empty() { page.line() }
   for remark in remarks { page.paragraph(remark, lead: "- ") }
 
-  if not closed.is_empty() or event.poses() is not none { page.line() }
+  if not closed.is_empty() or raised is not none { page.line() }
   for question in closed {
     answer = event.answer_to(question) else panic("a question is closed by its answer")
     page.line("Answered {numbered(tale, question)} {prose.state(answer)}")
   }
 
-  if event.poses() is some(question) {
+  if raised is some(question) {
     page.line("Raised {numbered(tale, question)}")
     page.line("  To answer: {ways(question)}")
   }

@@ -4,9 +4,17 @@ import ./cast { Character }
 import ./plot { Event, Question }
 
 pub type Tale { pub readonly events: List<Event> = [] }
-  // No question is raised twice.
+  // Only a betrayal that breaks a vow poses a question that was raised before.
   claim every scene, event in @events {
-    if event.poses() is some(question) { not is_raised(@events[..scene], question) }
+    if event.poses() is some(question) and is_raised(@events[..scene], question) {
+      event is :betray(a, b) and is_unanswered(@events[..scene], :loyalty(a, b))
+    }
+  }
+
+  // An arrest or a revenge comes after the question that it answers.
+  claim every scene, event in @events {
+    (if event is :arrest(_, victim) { is_raised(@events[..scene], :thief(victim)) })
+      and (if event is :revenge(a, b) { is_raised(@events[..scene], :grudge(a, b)) })
   }
 
 // Why an event can't be told next.
@@ -31,10 +39,17 @@ pub spec fn has_no_repeats(questions: [Question]) -> Bool {
   }
 }
 
-// An event raised the question, and none since has answered it.
+// The scene is the first to pose the question.
+pub spec fn raises(events: [Event], scene: Int, question: Question) -> Bool {
+  0 <= scene < events.size
+    and events[scene].poses() == question
+    and every earlier in 0..scene { events[earlier].poses() != question }
+}
+
+// A scene raised the question, and none since has answered it.
 pub spec fn is_unanswered(events: [Event], question: Question) -> Bool {
   any raised in 0..events.size {
-    events[raised].poses() == question
+    raises(events, raised, question)
       and every later in raised + 1..events.size { not events[later].answers(question) }
   }
 }
@@ -44,6 +59,12 @@ pub spec fn closes(events: [Event], scene: Int, question: Question) -> Bool {
   0 <= scene < events.size
     and is_unanswered(events[..scene], question)
     and events[scene].answers(question)
+}
+
+pub proof fn raises_only_once(tale: Tale, question: Question, first: Int, second: Int) {
+  require 0 <= first < tale.events.size, 0 <= second < tale.events.size
+  require tale.raised_in(first) == question, tale.raised_in(second) == question
+  claim first == second
 }
 
 pub proof fn closes_only_once(tale: Tale, question: Question, first: Int, second: Int) {
@@ -65,6 +86,14 @@ pub fn Tale.opening_scene(self, question: Question) -> Int? {
   @events.find_where(event => event.poses() == question)
 }
 
+pub fn Tale.raised_in(self, scene: Int) -> Question? {
+  require 0 <= scene < @events.size
+  claim every question: Question { (result == question) == raises(@events, scene, question) }
+
+  question = try @events[scene].poses()
+  if @opening_scene(question) == scene { question } else { none }
+}
+
 pub fn Tale.is_open(self, question: Question) -> Bool {
   claim result == is_unanswered(@events, question)
 
@@ -79,7 +108,7 @@ pub fn Tale.questions(self) -> List<Question> {
 
   var questions = List<Question>()
   for event in @events {
-    if event.poses() is some(question) { questions.push(question) }
+    if event.poses() is some(question) { questions.push_unique(question) }
   }
 
   questions
@@ -119,7 +148,9 @@ pub fn Tale.tell(edit self, event: Event) -> List<Question> {
 }
 
 pub fn Tale.refusal(self, event: Event) -> Refusal? {
-  if event.poses() is some(question) and @opening_scene(question) is not none {
+  // A vow can be broken even by someone who has betrayed its ward before.
+  breaks_vow = event is :betray(traitor, ward) and @is_open(:loyalty(traitor, ward))
+  if not breaks_vow and event.poses() is some(question) and @opening_scene(question) is not none {
     return :already_asked(question)
   }
 

@@ -30,6 +30,18 @@ test "an event that makes no sense is refused" {
   expect tale.refusal(:peril(:nell)) == :already_asked(:survival(:nell, :mishap))
 }
 
+test "only the traitor's own vow to the same person allows a second betrayal" {
+  vow = each(Event.vow(:jude, :nell), Event.vow(:nell, :rook), Event.vow(:rook, :jude))
+  expect tale_of([:betray(:nell, :jude), vow]).refusal(:betray(:nell, :jude))
+    == :already_asked(:grudge(:jude, :nell))
+}
+
+test "an open vow doesn't allow a second revenge" {
+  tale =
+    tale_of([:betray(:nell, :jude), :revenge(:jude, :nell), :escape(:nell), :vow(:jude, :nell)])
+  expect tale.refusal(:revenge(:jude, :nell)) == :already_asked(:survival(:nell, :trap(:jude)))
+}
+
 test "a couple's marriage is one question, whoever asks it" {
   expect tale_of([:love(:jude, :vera)]).refusal(:love(:vera, :jude))
     == :already_asked(:courtship(:jude, :vera))
@@ -56,7 +68,7 @@ test "what an answer ruled out can never be told" (seed: u16) {
 }
 
 test "the loose ends match a list that's kept by hand, and nothing closes twice" (seed: u16) {
-  var tale = Tale.new(), open = List<Question>(), paid = Set<Question>()
+  var tale = Tale.new(), open = List<Question>(), asked = Set<Question>(), paid = Set<Question>()
   for event in random_tale(seed, 24).events {
     closed = tale.tell(event)
     expect closed == open.filter(question => event.answers(question))
@@ -66,7 +78,11 @@ test "the loose ends match a list that's kept by hand, and nothing closes twice"
     }
 
     open.retain(question => not closed.has(question))
-    if event.poses() is some(question) { open.push(question) }
+    if event.poses() is some(question) and not asked.has(question) {
+      asked.add(question)
+      open.push(question)
+    }
+
     expect tale.loose_ends() == open
   }
 }

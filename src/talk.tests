@@ -9,28 +9,28 @@ fn kwame() -> Listener {
 
 test "a stoker guesses aloud, gives a reason, and shouts at a twist" {
   var listener = kwame()
-  listener.listen(:theft(:vera), [])
+  listener.listen(:theft(:vera), :thief(:vera), [])
   expect remarks([listener]) == ["Kwame: \"Moss took that sapphire. Pending evidence.\""]
 
-  listener.listen(:clue(:rook), [])
+  listener.listen(:clue(:rook), none, [])
   expect remarks([listener])
     == ["Kwame: \"Rook took that sapphire. Think of the clue against Rook.\""]
 
-  listener.listen(:arrest(:jude, :vera), [:thief(:vera)])
+  listener.listen(:arrest(:jude, :vera), :survival(:jude, :gallows(:vera)), [:thief(:vera)])
   expect remarks([listener])
     == ["Kwame: \"OF COURSE! I read too much into the clue against Rook!\""]
 }
 
 test "a stoker says nothing about a question that's nothing to them" {
   var listener = kwame()
-  listener.listen(:love(:jude, :vera), [])
+  listener.listen(:love(:jude, :vera), :courtship(:jude, :vera), [])
   expect remarks([listener]) == []
 }
 
 test "a stoker mourns their favorite, and doesn't cheer" {
   var listener = kwame()
-  listener.listen(:peril(:nell), [])
-  listener.listen(:death(:nell), [:survival(:nell, :mishap)])
+  listener.listen(:peril(:nell), :survival(:nell, :mishap), [])
+  listener.listen(:death(:nell), none, [:survival(:nell, :mishap)])
   expect remarks([listener]) == ["Kwame: \"I had hoped Nell would last the night.\""]
 }
 
