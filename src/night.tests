@@ -1,3 +1,5 @@
+import random
+import ./screen
 import ./tellers { Teller, play }
 
 test "droning, never answering and answering at once all lose" (seed: u16) {
@@ -34,4 +36,41 @@ test "a twist rouses a sleeper, who still misses it" {
   expect night.listeners[sleeper].diary.last() is some(entry)
     and entry.heard is none
     and entry.reactions == [:roused]
+}
+
+// With so few events to choose from, many nights reach a second betrayal.
+const quarrel: List<Event> = [
+  :betray(:nell, :jude),
+  :vow(:nell, :jude),
+  :forgive(:jude, :nell),
+  :revenge(:jude, :nell),
+  :escape(:nell),
+  :remind(:grudge(:jude, :nell)),
+  :stall,
+]
+
+test "only the first betrayal raises a grudge, and only a reminder brings it back" (seed: u16) {
+  grudge = Question.grudge(:jude, :nell)
+  var night = Night.new(seed), rng = random.new(seed)
+
+  // A dull start leaves some stokers asleep for the quarrel.
+  for _ in 0..rng.below(5) { _ = night.tell(:stall) }
+  while not night.is_over() {
+    allowed = quarrel.filter(event => night.tale.refusal(event) is none)
+    event = rng.choice(allowed) else panic("a stall is always allowed")
+    before = copy night
+    closed = night.tell(event)
+
+    is_first = event == :betray(:nell, :jude) and not before.tale.events.has(event)
+    printed = screen.scene(night, closed).text()
+    expect is_first == printed.lines()
+      .any(line => line.starts_with("Raised") and line.ends_with("revenge on Nell?"))
+    if is_first or event.recalls(grudge) or event.answers(grudge) { continue }
+
+    expect night.tale.is_open(grudge) == before.tale.is_open(grudge)
+    for at, listener in before.listeners {
+      expect night.listeners[at].patience_left(grudge)
+        == listener.patience_left(grudge).map(left => max(left - 1, 0))
+    }
+  }
 }
