@@ -1,9 +1,7 @@
 # Notes
 
 ## Open questions about the spec
-- **May a question be asked again once it's answered?** I took "pays off only once" strictly, so no: an event that would raise the same question a second time is refused. "Will A marry B?" and "Will B marry A?" count as one question.
-- **Does a stoker who slept through an answer learn it?** I decided not. They go on wondering and guessing, and a later event can't pay them for it.
-- **What if the crew can't be kept going?** The night ends early, when the steam runs out. The tale, the account and the loose ends are still printed, as they are if the player quits.
+None.
 
 ## Rules that must always hold
 1. A question closes only when an event really answers it.
@@ -12,10 +10,17 @@
 4. The loose ends at dawn are exactly the questions that were opened and never closed.
 5. A line that the game refuses costs me nothing: no time passes, and the tale stays as it was.
 6. The finished tale is the one that I told, and the account shows who was really asleep for each scene.
+7. No question is raised twice in a night. "Will A marry B?" and "Will B marry A?" count as one question.
+8. A line that the game suggests for an open question is never refused because something was asked already.
+9. A stoker who sleeps through an answer never learns it. They go on wondering and guessing, and a later event can't pay them for it.
+10. The night ends when the steam runs out. The tale, the account and the loose ends are still printed, as they are if I quit.
 
 ## Other rules
 - A night has 24 scenes. Steam starts at its maximum of 8, and changes each scene by the number of stokers awake, less three. At 0 the night is lost, even in the last scene.
-- One event can answer several questions, and a betrayal, an arrest or a revenge raises a new one too.
+- One event can answer several questions, and a first betrayal, an arrest or a revenge raises a new one too.
+- An event that would ask a question a second time is refused. The exception is `betray A B` while A's vow to B is open, which answers the vow with a no and pays as any answer does. It's still refused while A is in danger.
+- That second betrayal raises nothing. An open grudge keeps its number and each stoker's patience, and an answered one stays answered. A stoker who slept through the first betrayal learns of the grudge only from a reminder.
+- Each betrayal that a stoker hears counts toward their guesses, the second as much as the first.
 - A death answers no to every vow, courtship and grudge that the dead one is part of, but solves no mystery. The dead can't act or be found guilty, so a mystery can outlive all its suspects.
 - Only someone in danger can die. They can't rescue, betray, marry, take revenge, be unmasked or meet a second danger until theirs is settled.
 - Nobody marries twice, or marries after one of the two has spurned the other.

@@ -23,14 +23,17 @@ Keep about three questions open, give each stoker one about their favorite, and 
 
 ## What's proved
 - A scene closes exactly the open questions that its event answers. A mystery is answered only by naming the culprit in that mystery. Any other question gets a yes just when the thing asked about happens, and a no only from a death or a choice by one of those concerned.
-- A question closes only once. A stoker's payoff for it comes only in the scene that closed it, and never twice.
+- A question is raised only once, and closes only once. A stoker's payoff for it comes only in the scene that closed it, and never twice.
+- An event that answers an open question is never refused as asked already, except for a revenge that would only break a vow. The game doesn't suggest that one.
 - A stoker hears a scene just when they were awake as it began. A guess depends only on their taste and the scenes that they heard. The reason that it cites is one of those scenes, and it never names someone whose death they heard.
 - The tale's list of loose ends has exactly the questions that were raised and not answered afterward, each once.
 - An event that's refused changes nothing, and any other is added to the end of the tale.
 
 ## What's only tested
 - Reading your lines, and all the printed words: that the tale, the chart and the loose ends on the screen match what happened.
-- Which events are refused, and that a suitor or an avenger who was answered with a no can't succeed later.
+- That each suggested line is read as an event that answers its question.
+- That a second betrayal tells no stoker of the grudge, and renews nobody's patience for it.
+- Which other events are refused, and that a suitor or an avenger who was answered with a no can't succeed later.
 - Alertness, the size of a payoff, patience, sleep and steam.
 - The balance. Scripted tellers who drone, never answer or answer at once lose, and those who weave three questions win.
 
