@@ -22,6 +22,16 @@ pub fn ask(question: Question) -> Text {
   }
 }
 
+// The question as it's known to someone who has heard only a reminder of it. A reminder doesn't say
+// who set a trap or what was stolen, since that would give away an answer that they slept through.
+pub fn ask_as_reminded(question: Question) -> Text {
+  match question {
+    :survival(who, :gallows(_)) => "Will {who} escape hanging?"
+    :survival(who, :trap(_)) => "Will {who} get out of the powder store?"
+    else => ask(question)
+  }
+}
+
 pub fn state(answer: Answer) -> Text {
   match answer {
     :yes => "Yes."
@@ -63,6 +73,13 @@ pub fn topic(question: Question) -> Text {
     :courtship(suitor, beloved) => "{suitor}'s love for {beloved}"
     :grudge(wronged, traitor) => "{wronged}'s grudge against {traitor}"
   }
+}
+
+// The topic as it's known to someone who has heard only the answer. A wedding doesn't say which of
+// a couple was the suitor, so they're named in the order of the cast.
+pub fn topic_as_answered(question: Question) -> Text {
+  :courtship(a, b) = question else return topic(question)
+  if Int(a) < Int(b) { "{a} and {b} courting" } else { "{b} and {a} courting" }
 }
 
 pub fn pick(scene: Int, wordings: [Text]) -> Text { wordings[scene % wordings.size] }

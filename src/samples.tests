@@ -1,7 +1,7 @@
 // Tales for tests.
 import random
 import ./cast { Character }
-import ./plot { Event }
+import ./plot { Event, Question }
 import ./tale { Tale }
 
 pub fn tale_of(events: [Event]) -> Tale {
@@ -44,4 +44,17 @@ pub fn random_tale(seed: Int, scenes: Int) -> Tale {
   var tale = Tale.new(), rng = random.new(seed)
   for _ in 0..scenes { _ = tale.tell(random_event(tale, edit rng)) }
   tale
+}
+
+pub fn all_questions() -> List<Question> {
+  var questions = List<Question>()
+  for a in Character.all {
+    questions.extend([:thief(a), :stranger(a), :survival(a, :mishap)])
+    for b in Character.all.filter(who => who != a) {
+      questions.extend([:survival(a, :gallows(b)), :survival(a, :trap(b))])
+      questions.extend([:loyalty(a, b), :courtship(a, b), :grudge(a, b)])
+    }
+  }
+
+  questions
 }

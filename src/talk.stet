@@ -72,14 +72,23 @@ fn comment(listener: Listener, reaction: Reaction, edit spoken: List<Spoken>) ->
       }
     }
     :gives_up(question) => giving_up(stoker, prose.topic(question))
-    :missed_the_start(question) => "Hold on, when did we hear about {prose.topic(question)}?"
+    :missed_the_start(question) =>
+      "Hold on, when did we hear about {prose.topic_as_answered(question)}?"
     :muddled => muddled(stoker)
     :bored => bored(stoker)
     :wakes | :roused => {
       question = listener.hook() else return "What did I miss?"
-      "{prose.ask(question)} {guess_aloud(listener, question, edit spoken)}"
+      "{ask_aloud(listener, question)} {guess_aloud(listener, question, edit spoken)}"
     }
     :nods_off => none
+  }
+}
+
+fn ask_aloud(listener: Listener, question: Question) -> Text {
+  if listener.heard().any(event => event.poses() == question) {
+    prose.ask(question)
+  } else {
+    prose.ask_as_reminded(question)
   }
 }
 

@@ -1,6 +1,8 @@
 import ./crew { Taste }
 import ./night { Night }
 import ./plot { Event }
+import ./samples { all_events, all_questions }
+import ./tale { Tale }
 import ./tellers { Teller, play }
 
 fn kwame() -> Listener {
@@ -52,4 +54,47 @@ test "stokers who share a guess don't repeat it" {
   said = remarks(night.listeners)
   expect said.size == 4 and said.count(line => line.contains("Nell will get out of it")) == 1
   expect said[1..].all(line => line.contains("Dolly"))
+}
+
+// All that a stoker might go on to say, if this were the only scene that they had heard.
+fn sayings_after(event: Event, closed: [Question]) -> List<Text> {
+  var listener = kwame(), spoken = List<Spoken>()
+  listener.listen(event, event.poses(), closed)
+  reactions = listener.diary[0].reactions
+    + [Reaction.wakes]
+    + listener.followed().map(question => Reaction.gives_up(question))
+  reactions.filter_map(reaction => comment(listener, reaction, edit spoken))
+}
+
+test "scenes that sound the same leave a stoker with the same things to say" {
+  var scenes = all_questions().map(question => (Event.remind(question), List<Question>()))
+  for event in all_events(Tale.new()) {
+    for question in all_questions().filter(question => event.answers(question)) {
+      // These two are only ever told of someone in danger.
+      if event is :rescue(_, saved) | :death(saved) and question.genre() != :danger {
+        scenes.push((event, [question, :survival(saved, :mishap)]))
+      } else {
+        scenes.push((event, [question]))
+      }
+    }
+  }
+
+  var sayings = Map<Text, List<Text>>()
+  for (event, closed) in scenes {
+    said = sayings_after(event, closed)
+    expect sayings.get_or_insert(prose.narrate(event, closed, 0), said) == said
+  }
+}
+
+test "a reminder of the gallows doesn't tell a stoker who the thief was" {
+  expect sayings_after(:remind(:survival(:nell, :gallows(:vera))), [])
+    .any(line => line.starts_with("Will Nell escape hanging? "))
+  expect sayings_after(:arrest(:nell, :vera), [])
+    .any(line => line.starts_with("Will Nell escape hanging for Vera's sapphire? "))
+}
+
+test "a wedding doesn't tell a stoker who the suitor was" {
+  courtship = each(Question.courtship(:jude, :vera), Question.courtship(:vera, :jude))
+  expect sayings_after(:wed(:jude, :vera), [courtship])
+    .has("Hold on, when did we hear about Vera and Jude courting?")
 }
