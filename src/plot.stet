@@ -130,10 +130,50 @@ pub proof fn answers_are_real(event: Event, a: Character, b: Character, danger: 
   claim (event.answer_to(:loyalty(a, b)) == :no)
     == (one_dies or event == :betray(a, b) or event == :revenge(a, b))
   claim (event.answer_to(:grudge(a, b)) == :no) == (one_dies or event == :forgive(a, b))
-  claim if event.answer_to(:courtship(a, b)) == :no {
-    one_dies
-      or event == :spurn(b, a)
-      or (event is :wed(c, d) and (c == a or c == b or d == a or d == b))
+  spec one_weds = event is :wed(c, d) and (c == a or c == b or d == a or d == b)
+  spec one_weds_another = one_weds and event != :wed(a, b) and event != :wed(b, a)
+  claim (event.answer_to(:courtship(a, b)) == :no)
+    == (one_dies or event == :spurn(b, a) or one_weds_another)
+}
+
+// Each question is posed by exactly one event, stated apart from the rule in `poses`.
+pub proof fn questions_have_one_source(event: Event, a: Character, b: Character) {
+  claim (event.poses() == :thief(a)) == (event == :theft(a))
+  claim (event.poses() == :stranger(a)) == (event == :disguise(a))
+  claim (event.poses() == :loyalty(a, b)) == (event == :vow(a, b))
+  claim (event.poses() == :courtship(a, b)) == (event == :love(a, b))
+
+  // It's the one who was wronged that bears the grudge.
+  claim (event.poses() == :grudge(a, b)) == (event == :betray(b, a))
+
+  // The one in danger is the thief and not the victim, and the target and not the avenger.
+  claim (event.poses() == :survival(a, :mishap)) == (event == :peril(a))
+  claim (event.poses() == :survival(a, :gallows(b))) == (event == :arrest(a, b))
+  claim (event.poses() == :survival(a, :trap(b))) == (event == :revenge(b, a))
+}
+
+// Whom a question is about, what kind of story it is and what recalls it. Other claims use all
+// three, so they're stated here apart from the code.
+pub proof fn questions_are_described(a: Character, b: Character, who: Character, danger: Danger) {
+  claim every question in [Question.thief(a), :stranger(a), :survival(a, danger)] {
+    question.is_about(who) == (who == a)
+  }
+
+  claim every question in [Question.loyalty(a, b), :courtship(a, b), :grudge(a, b)] {
+    question.is_about(who) == (who == a or who == b)
+  }
+
+  claim Question.thief(a).genre() == :mystery and Question.stranger(a).genre() == :mystery
+  claim Question.loyalty(a, b).genre() == :honor and Question.grudge(a, b).genre() == :honor
+  claim Question.survival(a, danger).genre() == :danger
+  claim Question.courtship(a, b).genre() == :romance
+
+  claim every event: Event, question: Question {
+    event.recalls(question)
+      == (event == :remind(question)
+        or (event is :clue(suspect)
+          and question is :thief(victim) | :stranger(victim)
+          and suspect != victim))
   }
 }
 

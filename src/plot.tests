@@ -22,3 +22,11 @@ test "a betrayal breaks a vow, and raises the other one's grudge" {
   expect betrayal.answer_to(:loyalty(:rook, :nell)) == :no
   expect betrayal.poses() == :grudge(:nell, :rook)
 }
+
+test "either one's death ends a courtship, but only the beloved can spurn" {
+  courtship = Question.courtship(:jude, :vera)
+  expect each(Event.death(:jude), Event.death(:vera), Event.spurn(:vera, :jude))
+      .answer_to(courtship)
+    == :no
+  expect not each(Event.death(:moss), Event.spurn(:jude, :vera)).answers(courtship)
+}

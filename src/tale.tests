@@ -16,6 +16,10 @@ test "a rescue doesn't keep a vow that's made after it" {
   expect tale.loose_ends() == [:loyalty(:rook, :nell)]
 }
 
+test "a suitor's death leaves no courtship as a loose end" {
+  expect tale_of([:love(:jude, :vera), :peril(:jude), :death(:jude)]).loose_ends() == []
+}
+
 test "an event that makes no sense is refused" {
   tale = tale_of([:peril(:moss), :death(:moss), :peril(:nell), :wed(:vera, :jude)])
   expect tale.refusal(:vow(:rook, :rook)) == :same_person
