@@ -1,9 +1,12 @@
 // The tale so far. It stores only its events, and what's open or closed is worked out from them, so
 // the two can't disagree. A scene is a position in that list.
 import ./cast { Character }
+import ./continuity { can_follow }
 import ./plot { Event, Question }
 
 pub type Tale { pub readonly events: List<Event> = [] }
+  claim every scene, event in @events { can_follow(@events[..scene], event) }
+
   // Only a betrayal that breaks a vow poses a question that was raised before.
   claim every scene, event in @events {
     if event.poses() is some(question) and is_raised(@events[..scene], question) {
@@ -148,6 +151,8 @@ pub fn Tale.tell(edit self, event: Event) -> List<Question> {
 }
 
 pub fn Tale.refusal(self, event: Event) -> Refusal? {
+  claim (result is none) == can_follow(@events, event)
+
   // A vow can be broken even by someone who has betrayed its ward before.
   breaks_vow = event is :betray(traitor, ward) and @is_open(:loyalty(traitor, ward))
   if not breaks_vow and event.poses() is some(question) and @opening_scene(question) is not none {
@@ -182,6 +187,8 @@ pub fn Tale.refusal(self, event: Event) -> Refusal? {
 }
 
 fn Tale.is_in_danger(self, who: Character) -> Bool {
+  claim result == continuity.is_in_danger(@events, who)
+
   @loose_ends().any(question => question is :survival(endangered, _) and endangered == who)
 }
 
@@ -216,6 +223,8 @@ fn Tale.unless_open(self, question: Question) -> Refusal? {
 }
 
 fn Tale.unless_suspect(self, suspect: Character) -> Refusal? {
+  claim (result is none) == continuity.is_suspect(@events, suspect)
+
   is_suspect = @loose_ends().any(question => Event.clue(suspect).recalls(question))
   if is_suspect { none } else { :no_mystery(suspect) }
 }
