@@ -19,6 +19,14 @@ fn show(page: Page) { Console.print(page.text()) }
 
 // Returns false if the player has quit.
 fn obey(edit night: Night, line: Str) -> Bool {
+  proved require not night.is_over()
+
+  // Only a line that's read as an event and isn't refused changes the night.
+  claim if fails or Night.tell never called { identical(night, old night) }
+  claim Night.tell.calls.size <= 1
+  claim if succeeds { result == not command.parse returned :quit }
+  claim before Night.tell(_, event) { last command.parse returned :tell(told) and told == event }
+
   match command.parse(line, night.tale.questions()) {
     :tell(event) => {
       closed = night.tell(event)
@@ -36,6 +44,11 @@ fn obey(edit night: Night, line: Str) -> Bool {
 }
 
 fn play(edit night: Night) {
+  // It goes on until the night is over, the player quits or the input ends.
+  claim if succeeds {
+    night.is_over() or last obey returned false or last io.Reader.read_line returned none
+  }
+
   var input = io.stdin()
   while not night.is_over() {
     line = input.read_line() else return
@@ -53,6 +66,13 @@ fn play(edit night: Night) {
 }
 
 fn main() -> u8 {
+  // However the night ends, the last thing shown is the account of it.
+  claim after play(night) returned _ {
+    result == 0 and any account.account(told) returned page {
+      identical(told, night) and last show(shown) returned _ and shown == page
+    }
+  }
+
   options = cli.read<Options>("stokers") catch e { return cli.report(e) }
   seed = options.seed else Random.below(10_000)
   var night = Night.new(seed)

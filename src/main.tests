@@ -132,3 +132,37 @@ test "a first betrayal breaks a vow and raises the grudge" with scenarios {
     "Answered #1 Will Nell keep her vow to save Jude? No.\nRaised #2 Will Jude take revenge on Nell?\n"
   )
 }
+
+const fourteen_scenes = "theft vera\nvow rook nell\nlove jude vera\nclue rook\nperil nell\n"
+  + "arrest moss vera\nrescue rook nell\nwed jude vera\ndisguise jude\ndeath moss\n"
+  + "love rook nell\nbetray vera rook\nclue nell\nunmask rook jude\n"
+
+test "a night whose steam runs out in the last scene is lost" with scenarios {
+  lost = transcript(fourteen_scenes + "stall\n".repeat(10))
+  expect lost.contains("scene 24 of 24. Steam [#.......]")
+  expect lost.contains("== ADRIFT") and not lost.contains("== DAWN")
+  expect lost.contains("At 6:00 am the needle touches zero")
+
+  // One more answer along the way leaves just enough.
+  won = transcript(fourteen_scenes + "spurn nell rook\n" + "stall\n".repeat(9))
+  expect won.contains("scene 24 of 24. Steam [#.......]")
+  expect won.contains("== DAWN") and not won.contains("== ADRIFT")
+}
+
+test "a night that's lost still gives the tale, the account and the loose ends" with scenarios {
+  ending = transcript("theft vera\n" + "stall\n".repeat(23)).cut_text("== ADRIFT").1
+    else panic("the steam runs out")
+  expect ending.contains("\n 1. In the dead of night a window stood open")
+  expect ending.contains("== How they listened")
+  expect ending.contains("\nKwame, who cared about Rook, had no guess settled.\n")
+  expect ending.ends_with("=\n#1 Who stole Vera's sapphire?\n")
+}
+
+test "refused lines between the scenes leave the night as it would have been" with scenarios {
+  refused = "dance\ntheft ahab\nvow vera\nremind 99\nvow vera vera\ntheft vera\nescape jude\n"
+  plain = transcript(fourteen_scenes)
+  noisy = transcript(fourteen_scenes.replace("\n", "\n" + refused))
+  excuses = turn(transcript("theft vera\n" + refused), 2)
+  expect excuses.lines().size == 7
+  expect noisy.replace(excuses, "") == plain
+}

@@ -16,6 +16,7 @@ pub type Night {
   pub readonly steam: Steam = max_steam,
 }
   claim every listener in @listeners { is_true_diary(listener.diary, @tale.events) }
+  claim @tale.events.size <= 24
 
 // Each scene was heard as it was told or not at all, and paid only for questions that it closed.
 spec fn is_true_diary(diary: [Entry], events: [Event]) -> Bool {
@@ -43,14 +44,25 @@ pub proof fn pays_only_once(night: Night, stoker: Int, a: (Int, Int), b: (Int, I
 }
 
 pub fn Night.new(seed: Int) -> Night {
+  claim result.tale.events == [] and result.steam == 8
+
   Night { tale: Tale.new(), listeners: crew.deal(seed).map(taste => Listener.new(taste)) }
 }
 
 pub fn Night.is_dawn(self) -> Bool { @tale.events.size >= scenes_until_dawn }
 
-pub fn Night.is_over(self) -> Bool { @is_dawn() or @steam == 0 }
+pub fn Night.is_over(self) -> Bool {
+  claim result == (@tale.events.size == 24 or @steam == 0)
 
-pub fn Night.is_won(self) -> Bool { @is_dawn() and @steam > 0 }
+  @is_dawn() or @steam == 0
+}
+
+pub fn Night.is_won(self) -> Bool {
+  // A night whose steam runs out is lost, even in the last scene.
+  claim result == (@tale.events.size == 24 and @steam != 0)
+
+  @is_dawn() and @steam > 0
+}
 
 // Added up over the whole crew.
 pub fn Night.scenes_slept(self) -> Int {
@@ -60,6 +72,7 @@ pub fn Night.scenes_slept(self) -> Int {
 // Plays one turn, and returns the questions that it closed.
 pub fn Night.tell(edit self, event: Event) -> List<Question> {
   require not @is_over()
+  proved require not @is_over()
   claim fails == ((old @tale).refusal(event) is not none)
   claim if fails { identical(self, old self) }
   claim if succeeds { @tale.events == old @tale.events + [event] }
@@ -69,6 +82,10 @@ pub fn Night.tell(edit self, event: Event) -> List<Question> {
     @listeners.size == old @listeners.size
       and every at, before in old @listeners { has_attended(before, @listeners[at], event, result) }
   }
+
+  // They're also the ones who shoveled.
+  spec awake = (old @listeners).count(listener => listener.is_awake())
+  claim if succeeds { @steam == min(max(old @steam + awake - 3, 0), 8) }
 
   closed = @tale.tell(event)
   raised = @tale.raised_in(@tale.events.size - 1)
