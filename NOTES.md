@@ -1,7 +1,7 @@
 # Notes
 
 ## Open questions about the spec
-None.
+- Rule 9 says that a stoker who sleeps through an answer goes on wondering. Should that outlast a later event that would have answered the question too, such as hearing the beloved marry someone else? Today they drop the question then, silently and unpaid, since going on would be absurd.
 
 ## Rules that must always hold
 1. A question closes only when an event really answers it.

@@ -54,6 +54,11 @@ pub spec fn Entry.pays_within(self, closed: [Question]) -> Bool {
     and has_no_repeats(@payoffs.map(payoff => payoff.question))
 }
 
+// Whether they're still waiting to know, even if they've given up on it.
+pub spec fn Listener.wonders_about(self, question: Question) -> Bool {
+  any wonder in @wonders { wonder.question == question }
+}
+
 pub fn Listener.new(taste: Taste) -> Listener { Listener { taste } }
 
 pub fn Listener.is_awake(self) -> Bool { @nap_left == 0 }
@@ -139,6 +144,24 @@ pub fn Listener.listen(edit self, event: Event, raised: Question?, closed: [Ques
   claim @diary.size == old @diary.size + 1 and @diary[..old @diary.size] == old @diary
   claim @diary[old @diary.size].heard == event
   claim if has_no_repeats(closed) { @diary[old @diary.size].pays_within(closed) }
+  claim @taste == old @taste
+
+  // It's the event itself that ends their wondering, and not whether the tale had it open.
+  claim every question: Question {
+    if not event.answers(question) and (old self).wonders_about(question) {
+      @wonders_about(question)
+    }
+  }
+
+  claim every question: Question {
+    if @wonders_about(question) {
+      (old self).wonders_about(question) or raised == question or event == :remind(question)
+    }
+  }
+
+  claim every payoff in @diary[old @diary.size].payoffs {
+    (old self).wonders_about(payoff.question)
+  }
 
   scene = @diary.size
   payoffs = closed.filter_map(question => @payoff(question, event))
@@ -177,6 +200,7 @@ pub fn Listener.sleep(edit self, is_shouted_at: Bool) {
   require not @is_awake()
   claim @diary.size == old @diary.size + 1 and @diary[..old @diary.size] == old @diary
   claim @diary[old @diary.size].heard is none and @diary[old @diary.size].payoffs == []
+  claim @taste == old @taste and @wonders == old @wonders
 
   @nap_left = if is_shouted_at { 0 } else { @nap_left - 1 }
   var reactions = List<Reaction>()

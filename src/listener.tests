@@ -77,6 +77,16 @@ test "an answer that was slept through isn't paid by a later event" {
   expect after(kwame, events, asleep: [1]).verdicts() == []
 }
 
+test "a stoker who slept through an answer goes on guessing, until an event rules it out" {
+  events: List<Event> = [:theft(:vera), :arrest(:nell, :vera), :theft(:jude), :clue(:rook)]
+  sleeper = after(kwame, events, asleep: [1])
+  expect sleeper.hook() == :thief(:vera) and sleeper.guess(:thief(:vera))?.answer == :it_was(:rook)
+  expect sleeper.latest().reactions.has(:reconsiders(:thief(:vera)))
+
+  courting: List<Event> = [:love(:jude, :vera), :spurn(:vera, :jude), :wed(:moss, :vera)]
+  expect after(kwame, courting, asleep: [1]).followed() == []
+}
+
 test "a bored stoker nods off, and wakes after three scenes or a shout" {
   var listener = Listener.new(finn)
   while listener.is_awake() { listener.listen(:stall, none, []) }

@@ -2,7 +2,7 @@
 import ./crew
 import ./listener { Entry, Listener }
 import ./plot { Event, Question }
-import ./tale { Tale, closes, has_no_repeats }
+import ./tale { Tale, closes, has_no_repeats, raises }
 
 // Twenty minutes each, from ten at night until six.
 pub const scenes_until_dawn = 24
@@ -21,7 +21,7 @@ pub type Night {
 // Each scene was heard as it was told or not at all, and paid only for questions that it closed.
 spec fn is_true_diary(diary: [Entry], events: [Event]) -> Bool {
   diary.size == events.size and every scene, entry in diary {
-    (entry.heard is none or entry.heard == events[scene])
+    (entry.heard == events[scene] or (entry.heard is none and entry.payoffs == []))
       and entry.payoffs.all(payoff => closes(events, scene, payoff.question))
       and has_no_repeats(entry.payoffs.map(payoff => payoff.question))
   }
@@ -41,6 +41,17 @@ pub proof fn pays_only_once(night: Night, stoker: Int, a: (Int, Int), b: (Int, I
 
   // Both were paid in a scene that closed the question, and there's only one such scene.
   tale.closes_only_once(night.tale, diary[a.0].payoffs[a.1].question, a.0, b.0)
+}
+
+// A stoker who slept through a question's answer isn't paid for it in any scene.
+pub proof fn missed_answer_never_pays(night: Night, stoker: Int, question: Question, missed: Int) {
+  require 0 <= stoker < night.listeners.size
+
+  spec diary = night.listeners[stoker].diary
+
+  require closes(night.tale.events, missed, question), diary[missed].heard is none
+
+  claim every entry in diary { entry.payoffs.all(payoff => payoff.question != question) }
 }
 
 pub fn Night.new(seed: Int) -> Night {
@@ -83,6 +94,12 @@ pub fn Night.tell(edit self, event: Event) -> List<Question> {
       and every at, before in old @listeners { has_attended(before, @listeners[at], event, result) }
   }
 
+  claim if succeeds {
+    every at, before in old @listeners {
+      knows_only_what_was_heard(before, @listeners[at], event, @tale.events)
+    }
+  }
+
   // They're also the ones who shoveled.
   spec awake = (old @listeners).count(listener => listener.is_awake())
   claim if succeeds { @steam == min(max(old @steam + awake - 3, 0), 8) }
@@ -105,10 +122,31 @@ pub fn Night.tell(edit self, event: Event) -> List<Question> {
 
 spec fn has_attended(before: Listener, after: Listener, event: Event, closed: [Question]) -> Bool {
   scene = before.diary.size
-  after.diary.size == scene + 1
+  after.taste == before.taste
+    and after.diary.size == scene + 1
     and after.diary[..scene] == before.diary
     and after.diary[scene].heard == (if before.is_awake() { event } else { none })
     and after.diary[scene].pays_within(closed)
+}
+
+// A stoker takes up a question only on hearing it raised or recalled by a reminder, drops it only
+// on hearing an event that answers it, and is paid only for one that they had taken up.
+spec fn knows_only_what_was_heard(
+  before: Listener,
+  after: Listener,
+  event: Event,
+  events: [Event],
+) -> Bool {
+  every question: Question {
+    is_told = raises(events, events.size - 1, question) or event == :remind(question)
+    if before.wonders_about(question) {
+      after.wonders_about(question) or (before.is_awake() and event.answers(question))
+    } else {
+      (not after.wonders_about(question) or (before.is_awake() and is_told))
+        and after.diary.last() is some(entry)
+        and entry.payoffs.all(payoff => payoff.question != question)
+    }
+  }
 }
 
 // It takes three shovels just to hold the pressure.
