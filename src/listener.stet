@@ -18,7 +18,7 @@ pub type Listener {
   pub readonly taste: Taste,
   pub readonly alertness: Alertness = starting_alertness,
   pub readonly diary: List<Entry> = [],  // One entry for each scene.
-  nap_left: Size = 0,
+  pub readonly nap_left: Size = 0,
   wonders: List<Wonder> = [],
 }
 
@@ -54,12 +54,20 @@ pub spec fn Entry.pays_within(self, closed: [Question]) -> Bool {
     and has_no_repeats(@payoffs.map(payoff => payoff.question))
 }
 
+pub spec fn Listener.was_just_misled(self) -> Bool {
+  @diary.last() is some(entry) and entry.payoffs.any(payoff => payoff.verdict == :twist)
+}
+
 // Whether they're still waiting to know, even if they've given up on it.
 pub spec fn Listener.wonders_about(self, question: Question) -> Bool {
   any wonder in @wonders { wonder.question == question }
 }
 
-pub fn Listener.new(taste: Taste) -> Listener { Listener { taste } }
+pub fn Listener.new(taste: Taste) -> Listener {
+  claim result.alertness == 12 and result.is_awake() and result.diary == []
+
+  Listener { taste }
+}
 
 pub fn Listener.is_awake(self) -> Bool { @nap_left == 0 }
 
@@ -88,6 +96,14 @@ pub proof fn same_hearing_same_guess(a: Listener, b: Listener, question: Questio
 
 // How much the stoker cares about a question while it's fresh, from 1 to 4.
 pub fn Listener.care(self, question: Question) -> Int {
+  claim result
+    == match (question.is_about(@taste.favorite), question.genre() == @taste.stoker.genre) {
+      (false, false) => 1
+      (false, true) => 2
+      (true, false) => 3
+      (true, true) => 4
+    }
+
   for_favorite = if question.is_about(@taste.favorite) { 2 } else { 0 }
   1 + for_favorite + if question.genre() == @taste.stoker.genre { 1 } else { 0 }
 }
@@ -113,6 +129,20 @@ pub fn Listener.shouts_at(self, event: Event, closed: [Question]) -> Bool {
 
 // What the stoker would get if the event closed the question, or none if they never heard it asked.
 fn Listener.payoff(self, question: Question, event: Event) -> Payoff? {
+  claim (result is not none) == @wonders_about(question)
+  claim if result is some(paid)
+      and @wonders.first_where(each => each.question == question) is some(asked) {
+    paid.question == question
+      and paid.guess == @guess(question)
+      and is_fair(
+        paid,
+        event,
+        @care(question),
+        @diary.size - asked.first_heard,
+        @diary.size > asked.fades_at,
+      )
+  }
+
   wonder = try @wonders.first_where(wonder => wonder.question == question)
   waited = @diary.size - wonder.first_heard
   made = @guess(question)
@@ -138,6 +168,19 @@ fn Listener.payoff(self, question: Question, event: Event) -> Payoff? {
   Payoff { question, guess: made, verdict, thrill }
 }
 
+// What the notes say that an answer pays, stated apart from the code.
+spec fn is_fair(paid: Payoff, event: Event, care: Int, waited: Int, has_given_up: Bool) -> Bool {
+  is_in_time = waited >= 2 and not has_given_up
+  is_twist = is_in_time
+    and paid.guess is some(made)
+    and made.because is not none
+    and made.answer != event.answer_to(paid.question)
+  for_waiting = if waited >= 6 { 3 } else if waited >= 4 { 2 } else { 1 }
+  for_twist = if is_twist { 2 } else { 0 }
+  (paid.verdict == :twist) == is_twist
+    and paid.thrill == if is_in_time { care + for_waiting + for_twist } else { 0 }
+}
+
 // Hears a scene, which raised the question in `raised`, if any, and closed those in `closed`.
 pub fn Listener.listen(edit self, event: Event, raised: Question?, closed: [Question]) {
   require @is_awake()
@@ -145,6 +188,13 @@ pub fn Listener.listen(edit self, event: Event, raised: Question?, closed: [Ques
   claim @diary[old @diary.size].heard == event
   claim if has_no_repeats(closed) { @diary[old @diary.size].pays_within(closed) }
   claim @taste == old @taste
+
+  // The scene's gain is all that moves their alertness, and at 0 they nap for three scenes.
+  claim @alertness == min(max(old @alertness + @diary[old @diary.size].gain, 0), 20)
+  claim @nap_left == if @alertness == 0 { 3 } else { 0 }
+
+  // They shout just when the scene pays them for a twist.
+  claim (old self).shouts_at(event, closed) == @was_just_misled()
 
   // It's the event itself that ends their wondering, and not whether the tale had it open.
   claim every question: Question {
@@ -201,6 +251,8 @@ pub fn Listener.sleep(edit self, is_shouted_at: Bool) {
   claim @diary.size == old @diary.size + 1 and @diary[..old @diary.size] == old @diary
   claim @diary[old @diary.size].heard is none and @diary[old @diary.size].payoffs == []
   claim @taste == old @taste and @wonders == old @wonders
+  claim @nap_left == if is_shouted_at { 0 } else { old @nap_left - 1 }
+  claim @alertness == if @is_awake() { 8 } else { old @alertness }
 
   @nap_left = if is_shouted_at { 0 } else { @nap_left - 1 }
   var reactions = List<Reaction>()
@@ -243,7 +295,14 @@ fn Listener.freshen(edit self, event: Event) {
 }
 
 // The alertness that a scene costs, which grows as the night wears on.
-fn weariness(scene: Int) -> Int { 3 + scene / 8 }
+fn weariness(scene: Int) -> Int {
+  spec number = scene + 1  // As the player counts them.
+  claim if 1 <= number <= 24 {
+    result == if number < 9 { 3 } else if number < 17 { 4 } else { 5 }
+  }
+
+  3 + scene / 8
+}
 
 table cost(reaction: Reaction) -> Int {
   :gives_up(_) or :muddled       => 2

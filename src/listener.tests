@@ -35,6 +35,20 @@ test "an answer is judged by the wait and by the guess" {
   expect after(kwame, [:theft(:vera), :clue(:rook), :arrest(:nell, :vera)]).verdicts() == [:twist]
 }
 
+// Kwame's care for Vera's theft is 4, and he has no clue to be misled by.
+fn thrill_after(waited: Int) -> Int {
+  events = [Event.theft(:vera)] + List.filled(waited - 1, Event.stall) + [:arrest(:rook, :vera)]
+  after(kwame, events).latest().payoffs.sum(payoff => payoff.thrill)
+}
+
+expect List.filled_by(9, at => thrill_after(at + 1)) == [0, 5, 5, 6, 6, 7, 7, 7, 0]
+
+test "a scene costs 3, then 4 from scene 9, and 5 from scene 17" {
+  // A scene of scenery costs 1 more.
+  costs = after(kwame, List.filled(24, Event.stall)).diary.map(entry => -entry.gain - 1)
+  expect costs == List.filled(8, 3) + List.filled(8, 4) + List.filled(8, 5)
+}
+
 test "Finn gives up on a question that Kwame still follows" {
   events: List<Event> = [:theft(:vera), :stall, :stall, :stall, :stall]
   expect after(finn, events[..4]).followed() == [:thief(:vera)]

@@ -2,7 +2,7 @@
 import ./crew
 import ./listener { Entry, Listener }
 import ./plot { Event, Question }
-import ./tale { Tale, closes, has_no_repeats, raises }
+import ./tale { Tale, closes, has_no_repeats }
 
 // Twenty minutes each, from ten at night until six.
 pub const scenes_until_dawn = 24
@@ -88,38 +88,64 @@ pub fn Night.tell(edit self, event: Event) -> List<Question> {
   claim if fails { identical(self, old self) }
   claim if succeeds { @tale.events == old @tale.events + [event] }
 
-  // Just those who were awake when the scene began have heard it.
   claim if succeeds {
-    @listeners.size == old @listeners.size
-      and every at, before in old @listeners { has_attended(before, @listeners[at], event, result) }
+    have_attended(old @listeners, @listeners, event, @tale.raised_in(old @tale.events.size), result)
   }
 
-  claim if succeeds {
-    every at, before in old @listeners {
-      knows_only_what_was_heard(before, @listeners[at], event, @tale.events)
-    }
-  }
-
-  // They're also the ones who shoveled.
+  // Those who were awake when the scene began have shoveled through it.
   spec awake = (old @listeners).count(listener => listener.is_awake())
   claim if succeeds { @steam == min(max(old @steam + awake - 3, 0), 8) }
 
   closed = @tale.tell(event)
   raised = @tale.raised_in(@tale.events.size - 1)
   shovels = @listeners.count(listener => listener.is_awake())
-  is_shouting = @listeners.any(listener => listener.shouts_at(event, closed))
-  for edit listener in @listeners {
+  attend(edit @listeners, event, raised, closed)
+  @steam = (@steam + steam_made(shovels)).clamp(0, max_steam)
+  closed
+}
+
+// Each stoker hears the scene, or sleeps through it.
+fn attend(edit listeners: List<Listener>, event: Event, raised: Question?, closed: [Question]) {
+  proved require has_no_repeats(closed)
+  claim have_attended(old listeners, listeners, event, raised, closed)
+
+  shouts = listeners.map(listener => listener.shouts_at(event, closed))
+  is_shouting = shouts.has(true)
+  spec before = listeners
+  for at, edit listener in listeners {
+    // Apart, these are proved in a few seconds. As one, they take a minute.
+    invariant every i in 0..at { listeners[i].was_just_misled() == shouts[i] }
+    invariant every i in 0..at { has_attended(before[i], listeners[i], event, closed) }
+    invariant every i in 0..at {
+      knows_only_what_was_heard(before[i], listeners[i], event, raised)
+    }
+
+    invariant every i in 0..at { has_slept(before[i], listeners[i], is_shouting) }
+
     if listener.is_awake() {
       listener.listen(event, raised, closed)
     } else {
       listener.sleep(is_shouting)
     }
   }
-
-  @steam = (@steam + steam_made(shovels)).clamp(0, max_steam)
-  closed
 }
 
+spec fn have_attended(
+  crew_before: [Listener],
+  crew_after: [Listener],
+  event: Event,
+  raised: Question?,
+  closed: [Question],
+) -> Bool {
+  is_twist = any listener in crew_after { listener.was_just_misled() }
+  crew_after.size == crew_before.size and every at, before in crew_before {
+    has_attended(before, crew_after[at], event, closed)
+      and knows_only_what_was_heard(before, crew_after[at], event, raised)
+      and has_slept(before, crew_after[at], is_twist)
+  }
+}
+
+// Just those who were awake when the scene began have heard it.
 spec fn has_attended(before: Listener, after: Listener, event: Event, closed: [Question]) -> Bool {
   scene = before.diary.size
   after.taste == before.taste
@@ -127,6 +153,12 @@ spec fn has_attended(before: Listener, after: Listener, event: Event, closed: [Q
     and after.diary[..scene] == before.diary
     and after.diary[scene].heard == (if before.is_awake() { event } else { none })
     and after.diary[scene].pays_within(closed)
+    and (before.is_awake() or after.diary[scene].payoffs == [])
+}
+
+// A twist wakes every sleeper, whatever else its scene answers, and nothing else cuts a nap short.
+spec fn has_slept(before: Listener, after: Listener, is_twist: Bool) -> Bool {
+  before.is_awake() or after.nap_left == if is_twist { 0 } else { before.nap_left - 1 }
 }
 
 // A stoker takes up a question only on hearing it raised or recalled by a reminder, drops it only
@@ -135,10 +167,10 @@ spec fn knows_only_what_was_heard(
   before: Listener,
   after: Listener,
   event: Event,
-  events: [Event],
+  raised: Question?,
 ) -> Bool {
   every question: Question {
-    is_told = raises(events, events.size - 1, question) or event == :remind(question)
+    is_told = raised == question or event == :remind(question)
     if before.wonders_about(question) {
       after.wonders_about(question) or (before.is_awake() and event.answers(question))
     } else {

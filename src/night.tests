@@ -74,3 +74,17 @@ test "only the first betrayal raises a grudge, and only a reminder brings it bac
     }
   }
 }
+
+test "a twist rouses a sleeper even if its scene answers a second question" {
+  var night = Night.new(1)
+  for event in [Event.stall, :stall, :vow(:rook, :nell), :peril(:nell), :stall] {
+    _ = night.tell(event)
+  }
+
+  expect night.listeners.map(listener => listener.is_awake()) == [false, false, true, true]
+
+  // Only the second of these is a twist, and only to Finn.
+  expect night.tell(:death(:nell)) == [:loyalty(:rook, :nell), :survival(:nell, :mishap)]
+  expect night.listeners[3].diary[5].payoffs.map(payoff => payoff.verdict) == [:surprised, :twist]
+  for sleeper in night.listeners[..2] { expect sleeper.diary[5].reactions == [:roused] }
+}
