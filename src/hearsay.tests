@@ -1,11 +1,10 @@
 // Checks what the stokers say against the words that they heard, and not against the events.
-import random
 import ./cast { Character }
 import ./night { Night }
 import ./plot { Event }
 import ./prose
-import ./samples { random_event }
 import ./talk
+import ./tellers { Teller, play }
 
 // A stoker may use the words on the left only of people who were in a scene with one on the right.
 const tellings: List<(Text, List<Text>)> = [
@@ -95,6 +94,7 @@ test "a stoker who slept through a revenge doesn't name the avenger" {
 }
 
 test "whatever a stoker says of the tale was in the words that they heard" (seed: u16) {
-  var hearing = Hearing { night: Night.new(seed) }, rng = random.new(seed)
-  while not hearing.night.is_over() { _ = hearing.tell(random_event(hearing.night.tale, edit rng)) }
+  for teller in [Teller.rambler, :dabbler] {
+    _ = remarks_during(seed, play(teller, seed).tale.events)
+  }
 }

@@ -10,6 +10,7 @@ pub type Teller =
   | blurter   // Answers each question at once.
   | rambler   // Does anything.
   | weaver    // Keeps three questions open and answers the oldest, with no eye on the crew.
+  | dabbler   // Weaves, but does anything one time in three, so that long nights have naps.
   | watchful  // Weaves too, but picks whatever does the drowsiest stokers most good.
 
 pub fn play(teller: Teller, seed: Int) -> Night {
@@ -25,6 +26,7 @@ fn next_event(teller: Teller, night: Night, edit rng: random.Rng) -> Event {
     :blurter => rng.choice(woven(night, 1))
     :rambler => random_event(night.tale, edit rng)
     :weaver => rng.choice(woven(night, 3))
+    :dabbler => if rng.below(3) == 0 { none } else { rng.choice(woven(night, 3)) }
     :watchful => woven(night, 3).max_by(event => wakefulness_after(night, event))
   }
 
