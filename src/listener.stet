@@ -21,6 +21,16 @@ pub type Listener {
   pub readonly nap_left: Size = 0,
   wonders: List<Wonder> = [],
 }
+  claim every wonder in @wonders { was_asked(@diary, wonder.question) }
+
+  // The latest entry is the one that they speak from.
+  claim if @diary.last() is some(entry) {
+    every payoff in entry.payoffs { payoff.is_grounded(@diary) }
+  }
+
+  claim if @diary.last() is some(entry) {
+    every reaction in entry.reactions { reaction.is_grounded(@diary) }
+  }
 
 // A question that the stoker believes is open. If they slept through its answer, it isn't.
 data Wonder { question: Question, first_heard: Int, fades_at: Int, was_freshened: Bool = false }
@@ -47,6 +57,34 @@ pub type Reaction =
   | nods_off
   | wakes
   | roused
+
+pub spec fn was_heard(diary: [Entry], event: Event) -> Bool {
+  any entry in diary { entry.heard == event }
+}
+
+// They heard the scene that posed the question, or a reminder of it.
+pub spec fn was_asked(diary: [Entry], question: Question) -> Bool {
+  any entry in diary {
+    entry.heard is some(event) and (event.poses() == question or event == :remind(question))
+  }
+}
+
+pub spec fn was_answered(diary: [Entry], question: Question) -> Bool {
+  any entry in diary { entry.heard is some(event) and event.answers(question) }
+}
+
+// It refers to nothing that they didn't hear.
+pub spec fn Payoff.is_grounded(self, diary: [Entry]) -> Bool {
+  was_asked(diary, @question) and if @guess?.because is some(reason) { was_heard(diary, reason) }
+}
+
+pub spec fn Reaction.is_grounded(self, diary: [Entry]) -> Bool {
+  match self {
+    :wonders(question) | :reconsiders(question) | :gives_up(question) => was_asked(diary, question)
+    :missed_the_start(question) => was_answered(diary, question)
+    :muddled | :bored | :nods_off | :wakes | :roused => true
+  }
+}
 
 // The entry pays only for questions in `closed`, and for none of them twice.
 pub spec fn Entry.pays_within(self, closed: [Question]) -> Bool {
@@ -94,19 +132,7 @@ pub proof fn same_hearing_same_guess(a: Listener, b: Listener, question: Questio
   claim a.guess(question) == b.guess(question)
 }
 
-// How much the stoker cares about a question while it's fresh, from 1 to 4.
-pub fn Listener.care(self, question: Question) -> Int {
-  claim result
-    == match (question.is_about(@taste.favorite), question.genre() == @taste.stoker.genre) {
-      (false, false) => 1
-      (false, true) => 2
-      (true, false) => 3
-      (true, true) => 4
-    }
-
-  for_favorite = if question.is_about(@taste.favorite) { 2 } else { 0 }
-  1 + for_favorite + if question.genre() == @taste.stoker.genre { 1 } else { 0 }
-}
+pub fn Listener.care(self, question: Question) -> Int { care(@taste, question) }
 
 // The questions that they haven't given up on.
 pub fn Listener.followed(self) -> List<Question> {
@@ -124,7 +150,18 @@ pub fn Listener.hook(self) -> Question? { @followed().max_by(question => @care(q
 
 // A twist makes a stoker shout loudly enough to wake the others.
 pub fn Listener.shouts_at(self, event: Event, closed: [Question]) -> Bool {
-  @is_awake() and closed.any(question => @payoff(question, event)?.verdict == :twist)
+  @is_awake() and @payoffs(event, closed).any(payoff => payoff.verdict == :twist)
+}
+
+fn Listener.payoffs(self, event: Event, closed: [Question]) -> List<Payoff> {
+  claim every payoff in result {
+    closed.has(payoff.question) and @wonders_about(payoff.question)
+  }
+
+  claim every payoff in result { payoff.is_grounded(@diary) }
+  claim if has_no_repeats(closed) { has_no_repeats(result.map(payoff => payoff.question)) }
+
+  closed.filter_map(question => @payoff(question, event))
 }
 
 // What the stoker would get if the event closed the question, or none if they never heard it asked.
@@ -184,6 +221,8 @@ spec fn is_fair(paid: Payoff, event: Event, care: Int, waited: Int, has_given_up
 // Hears a scene, which raised the question in `raised`, if any, and closed those in `closed`.
 pub fn Listener.listen(edit self, event: Event, raised: Question?, closed: [Question]) {
   require @is_awake()
+  proved require raised is none or raised == event.poses()
+  proved require every question in closed { event.answers(question) }
   claim @diary.size == old @diary.size + 1 and @diary[..old @diary.size] == old @diary
   claim @diary[old @diary.size].heard == event
   claim if has_no_repeats(closed) { @diary[old @diary.size].pays_within(closed) }
@@ -214,7 +253,7 @@ pub fn Listener.listen(edit self, event: Event, raised: Question?, closed: [Ques
   }
 
   scene = @diary.size
-  payoffs = closed.filter_map(question => @payoff(question, event))
+  payoffs = @payoffs(event, closed)
   missed = closed.filter(question => not payoffs.any(payoff => payoff.question == question))
   var reactions = missed.map(question => Reaction.missed_the_start(question))
   reactions.extend(@second_thoughts(event))
@@ -234,7 +273,8 @@ pub fn Listener.listen(edit self, event: Event, raised: Question?, closed: [Ques
   if followed.size > max_followed { reactions.push(:muddled) }
   if event == :stall or (followed.is_empty() and payoffs.is_empty()) { reactions.push(:bored) }
 
-  suspense = followed.map(wonder => @care(wonder.question)).max() else 0
+  taste = @taste
+  suspense = followed.map(wonder => care(taste, wonder.question)).max() else 0
   gain = suspense + payoffs.sum(payoff => payoff.thrill) - reactions.sum(cost) - weariness(scene)
   @alertness = (@alertness + gain).clamp(0, max_alertness)
   if @alertness == 0 {
@@ -273,6 +313,8 @@ fn Listener.news_in(self, event: Event, raised: Question?) -> Question? {
 // The followed questions that the event leaves open, but recalls or changes the stoker's mind
 // about.
 fn Listener.second_thoughts(self, event: Event) -> List<Reaction> {
+  claim every reaction in result { reaction.is_grounded(@diary) }
+
   heard = @heard() + [event]
   @followed()
     .filter(question => not event.answers(question))
@@ -292,6 +334,20 @@ fn Listener.freshen(edit self, event: Event) {
       wonder.was_freshened = true
     }
   }
+}
+
+// How much a stoker cares about a question while it's fresh, from 1 to 4.
+fn care(taste: Taste, question: Question) -> Int {
+  claim result
+    == match (question.is_about(taste.favorite), question.genre() == taste.stoker.genre) {
+      (false, false) => 1
+      (false, true) => 2
+      (true, false) => 3
+      (true, true) => 4
+    }
+
+  for_favorite = if question.is_about(taste.favorite) { 2 } else { 0 }
+  1 + for_favorite + if question.genre() == taste.stoker.genre { 1 } else { 0 }
 }
 
 // The alertness that a scene costs, which grows as the night wears on.

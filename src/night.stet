@@ -106,7 +106,8 @@ pub fn Night.tell(edit self, event: Event) -> List<Question> {
 
 // Each stoker hears the scene, or sleeps through it.
 fn attend(edit listeners: List<Listener>, event: Event, raised: Question?, closed: [Question]) {
-  proved require has_no_repeats(closed)
+  proved require raised is none or raised == event.poses()
+  proved require has_no_repeats(closed) and every question in closed { event.answers(question) }
   claim have_attended(old listeners, listeners, event, raised, closed)
 
   shouts = listeners.map(listener => listener.shouts_at(event, closed))

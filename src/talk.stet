@@ -1,6 +1,6 @@
 // What the stokers say aloud. Like their guesses, it's made without a look at the tale.
 import ./crew { Stoker }
-import ./listener { Listener, Payoff, Reaction }
+import ./listener { Listener, Payoff, Reaction, was_answered, was_asked, was_heard }
 import ./plot { Answer, Question }
 import ./prose { pick }
 
@@ -18,6 +18,32 @@ pub fn remarks(listeners: [Listener]) -> List<Text> {
 }
 
 fn remark(listener: Listener, edit spoken: List<Spoken>) -> Text? {
+  // A stoker cites only scenes that they heard, and speaks only of questions that were in those.
+  claim before prose.mention(event) { was_heard(listener.diary, event) }
+  claim before prediction(question, _) { was_asked(listener.diary, question) }
+  claim before prose.ask_as_reminded(question) { was_asked(listener.diary, question) }
+  claim before prose.topic_as_answered(question) { was_answered(listener.diary, question) }
+  claim before prose.topic(question) {
+    was_asked(listener.diary, question) or was_answered(listener.diary, question)
+  }
+
+  // What they predict aloud is their own guess.
+  claim before prediction(question, answer) {
+    last Listener.guess(guesser, asked) returned some(made)
+      and guesser == listener
+      and asked == question
+      and made.answer == answer
+  }
+
+  // They name an avenger or a theft only if they heard the revenge or the arrest itself.
+  claim before prose.ask(question) {
+    match question {
+      :survival(target, :trap(avenger)) => was_heard(listener.diary, :revenge(avenger, target))
+      :survival(thief, :gallows(victim)) => was_heard(listener.diary, :arrest(thief, victim))
+      else => was_asked(listener.diary, question)
+    }
+  }
+
   entry = try listener.diary.last()
   stoker = listener.taste.stoker
   if entry.reactions.has(:nods_off) { return nodding_off(stoker) }
