@@ -4,7 +4,7 @@ import ./night { Night }
 import ./page { Page }
 import ./prose
 import ./screen
-import ./tale { Tale }
+import ./tale { Tale, is_unanswered }
 
 // A scene that wakes a stoker up by this much has made them lean in.
 const leaning_gain = 3
@@ -63,6 +63,8 @@ fn add_chart(edit page: Page, night: Night) {
 }
 
 fn mark(entry: Entry) -> Str {
+  claim (result == "z") == (entry.heard is none)
+
   if entry.heard is none { return "z" }
   if entry.reactions.has(:nods_off) { return "v" }
   if entry.gain >= leaning_gain { "!" } else if entry.gain >= -1 { "-" } else { "." }
@@ -157,6 +159,9 @@ fn add_advice(edit page: Page, night: Night) {
 }
 
 fn add_loose_ends(edit page: Page, tale: Tale) {
+  // No false loose end is listed.
+  claim before screen.numbered(_, question) { is_unanswered(tale.events, question) }
+
   page.heading("Loose ends")
   if tale.loose_ends().is_empty() { page.line("None.") }
   for question in tale.loose_ends() { page.line(screen.numbered(tale, question)) }

@@ -25,6 +25,11 @@ test "the account says where a stoker nodded off, and why" {
   expect text.contains("For next time: There were scenes with nothing to wait for.")
 }
 
+test "the chart marks a gain of 3 as leaning in, and a loss of 2 as flagging" {
+  marks = List.filled_by(7, at => Text(mark(Entry { heard: :stall, gain: at - 3 })))
+  expect marks.join("") == "..----!"
+}
+
 test "the account matches what was seen during the night" (teller: Teller, seed: u16) {
   var night = Night.new(seed), told = "", open = List<Question>(), slept = Set<(Text, Int)>()
   var asked = Set<Question>()

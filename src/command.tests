@@ -1,4 +1,4 @@
-import ./samples { random_tale }
+import ./samples { all_questions, random_tale }
 import ./tale { Tale }
 
 test "case and spacing don't matter" {
@@ -29,6 +29,20 @@ test "each verb makes the event of its own name, with the names in order" (verb:
 test "every suggested line answers its question" (question: Question, who: Character) {
   for line in ways_to_answer(question) {
     expect parse(line.replace("WHO", who.name), []) is :tell(event) and event.answers(question)
+  }
+}
+
+// With the proof `answer_is_never_a_repeat`, this covers every suggestion in every tale.
+test "each suggested line of each question is an answer that can't be a repeat" {
+  for question in all_questions() {
+    expect not ways_to_answer(question).is_empty()
+    for line in ways_to_answer(question) {
+      for who in Character.all {
+        expect parse(line.replace("WHO", who.name), []) is :tell(event)
+          and event.answers(question)
+          and not (question is :loyalty(_, _) and event is :revenge(_, _))
+      }
+    }
   }
 }
 

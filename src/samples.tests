@@ -58,3 +58,9 @@ pub fn all_questions() -> List<Question> {
 
   questions
 }
+
+test "no question that a tale can raise is missing from the list" (event: Event) {
+  if event.poses() is some(question) and not (event.pair() is some((a, b)) and a == b) {
+    expect all_questions().has(question)
+  }
+}

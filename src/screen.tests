@@ -1,0 +1,77 @@
+import ./plot { Event }
+import ./tellers { Teller, play }
+
+// The questions in the order that they were raised, and which are open, as a player would note
+// them.
+data Notes { asked: List<Question> = [], open: List<Question> = [] }
+
+fn Notes.label(self, question: Question) -> Text {
+  "#{1 + (@asked.find(question) else panic("it was noted"))} {prose.ask(question)}"
+}
+
+// Returns the lines that should report the scene.
+fn Notes.record(edit self, event: Event) -> List<Text> {
+  var lines = List<Text>()
+  for question in @open {
+    verdict = match event.answer_to(question) else continue {
+      :yes => "Yes."
+      :no => "No."
+      :it_was(who) => "It was {who}."
+    }
+
+    lines.push("Answered {@label(question)} {verdict}")
+  }
+
+  @open.retain(question => not event.answers(question))
+  if event.poses() is some(question) and not @asked.has(question) {
+    @asked.push(question)
+    @open.push(question)
+    lines.push("Raised {@label(question)}")
+  }
+
+  lines
+}
+
+fn starting_with(page: Page, starts: [Str]) -> List<Text> {
+  text = page.text()
+  text.lines().filter(line => starts.any(start => line.starts_with(start))).map(line => line.trim())
+}
+
+test "the screen reports just what each scene answered, raised and left open" (seed: u16) {
+  var night = Night.new(seed), notes = Notes {}
+  for event in play(:dabbler, seed).tale.events {
+    closed = night.tell(event)
+    expect starting_with(scene(night, closed), ["Answered", "Raised"]) == notes.record(event)
+
+    labels = notes.open.map(question => notes.label(question))
+    expect starting_with(status(night), ["  #"]) == labels
+    expect starting_with(questions(night), ["#"]) == labels
+  }
+}
+
+test "a number or a suggested line on the screen can be typed back in" (seed: u16) {
+  var night = Night.new(seed)
+  for event in play(:dabbler, seed).tale.events {
+    _ = night.tell(event)
+    asked = night.tale.questions()
+    labels = starting_with(questions(night), ["#"])
+    suggestions = starting_with(questions(night), ["  To answer: "])
+    for at, question in night.tale.loose_ends() {
+      expect command.parse("remind {labels[at].cut(' ').0[1..]}", asked) == :tell(:remind(question))
+      for line in suggestions[at].trim_prefix("To answer: ").split('|') {
+        for who in Character.all {
+          expect command.parse(line.replace("WHO", who.name), asked) is :tell(answer)
+            and answer.answers(question)
+            and night.tale.refusal(answer) is not some(:already_asked(_))
+        }
+      }
+    }
+  }
+}
+
+test refusal {
+  :dead(:moss)           => "Moss is dead."
+  :married(:jude)        => "Jude has married, and nobody in this tale marries twice."
+  :spurned(:vera, :jude) => "Vera told Jude no, and meant it."
+  :no_mystery(:rook)     => "There's no open mystery in which Rook could be a suspect."
+}
