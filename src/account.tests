@@ -18,6 +18,12 @@ test "the account says where a stoker leaned in, and why" {
     .contains("Kwame, who cared about Rook, guessed 1 of 1 right.")
 }
 
+test "a right guess is counted even if its answer came too soon to pay" {
+  text = account_of([:peril(:nell), :escape(:nell)])
+  expect text.contains("Dolly, who cared about Jude, guessed 1 of 1 right.")
+  expect text.contains("Olaf, who cared about Vera, guessed 0 of 1 right.")
+}
+
 test "the account says where a stoker nodded off, and why" {
   text = account(play(:droner, 1)).text()
   expect text.contains("== ADRIFT") and text.contains("Finn   .  .  v  z  z  z\n")

@@ -98,3 +98,16 @@ test "a wedding doesn't tell a stoker who the suitor was" {
   expect sayings_after(:wed(:jude, :vera), [courtship])
     .has("Hold on, when did we hear about Vera and Jude courting?")
 }
+
+test prediction {
+  :thief(:vera), :it_was(:rook)    => "Rook took that sapphire"
+  :stranger(:vera), :it_was(:rook) => "That's Rook following Vera"
+  :survival(:nell, :mishap), :yes  => "Nell will get out of it"
+  :survival(:nell, :mishap), :no   => "Nell's done for"
+  :loyalty(:rook, :nell), :yes     => "Rook will stand by Nell"
+  :loyalty(:rook, :nell), :no      => "Rook will let Nell down"
+  :courtship(:jude, :vera), :yes   => "Jude and Vera will marry"
+  :courtship(:jude, :vera), :no    => "Vera will never have Jude"
+  :grudge(:jude, :nell), :yes      => "Jude will make Nell pay"
+  :grudge(:jude, :nell), :no       => "Jude will let Nell off"
+}
