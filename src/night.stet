@@ -104,7 +104,6 @@ pub fn Night.tell(edit self, event: Event) -> List<Question> {
   closed
 }
 
-// Each stoker hears the scene, or sleeps through it.
 fn attend(edit listeners: List<Listener>, event: Event, raised: Question?, closed: [Question]) {
   proved require raised is none or raised == event.poses()
   proved require has_no_repeats(closed) and every question in closed { event.answers(question) }
@@ -114,7 +113,6 @@ fn attend(edit listeners: List<Listener>, event: Event, raised: Question?, close
   is_shouting = shouts.has(true)
   spec before = listeners
   for at, edit listener in listeners {
-    // Apart, these are proved in a few seconds. As one, they take a minute.
     invariant every i in 0..at { listeners[i].was_just_misled() == shouts[i] }
     invariant every i in 0..at { has_attended(before[i], listeners[i], event, closed) }
     invariant every i in 0..at {
@@ -123,11 +121,28 @@ fn attend(edit listeners: List<Listener>, event: Event, raised: Question?, close
 
     invariant every i in 0..at { has_slept(before[i], listeners[i], is_shouting) }
 
-    if listener.is_awake() {
-      listener.listen(event, raised, closed)
-    } else {
-      listener.sleep(is_shouting)
-    }
+    hear_or_sleep(edit listener, event, raised, closed, is_shouting)
+  }
+}
+
+fn hear_or_sleep(
+  edit listener: Listener,
+  event: Event,
+  raised: Question?,
+  closed: [Question],
+  is_shouting: Bool,
+) {
+  proved require raised is none or raised == event.poses()
+  proved require has_no_repeats(closed) and every question in closed { event.answers(question) }
+  claim listener.was_just_misled() == (old listener).shouts_at(event, closed)
+  claim has_attended(old listener, listener, event, closed)
+  claim knows_only_what_was_heard(old listener, listener, event, raised)
+  claim has_slept(old listener, listener, is_shouting)
+
+  if listener.is_awake() {
+    listener.listen(event, raised, closed)
+  } else {
+    listener.sleep(is_shouting)
   }
 }
 
