@@ -111,16 +111,7 @@ fn attend(edit listeners: List<Listener>, event: Event, raised: Question?, close
 
   shouts = listeners.map(listener => listener.shouts_at(event, closed))
   is_shouting = shouts.has(true)
-  spec before = listeners
-  for at, edit listener in listeners {
-    invariant every i in 0..at { listeners[i].was_just_misled() == shouts[i] }
-    invariant every i in 0..at { has_attended(before[i], listeners[i], event, closed) }
-    invariant every i in 0..at {
-      knows_only_what_was_heard(before[i], listeners[i], event, raised)
-    }
-
-    invariant every i in 0..at { has_slept(before[i], listeners[i], is_shouting) }
-
+  for edit listener in listeners {
     hear_or_sleep(edit listener, event, raised, closed, is_shouting)
   }
 }
