@@ -22,22 +22,41 @@ Its third scene begins:
 Keep about three questions open, give each stoker one about their favorite, and let each ripen for a few scenes. That reaches dawn. To get there with nobody napping, you have to watch the gauges.
 
 ## What's proved
-- A scene closes exactly the open questions that its event answers. A mystery is answered only by naming the culprit in that mystery. Any other question gets a yes just when the thing asked about happens, and a no only from a death or a choice by one of those concerned.
-- A question is raised only once, and closes only once. A stoker's payoff for it comes only in the scene that closed it, and never twice.
-- An event that answers an open question is never refused as asked already, except for a revenge that would only break a vow. The game doesn't suggest that one.
+The proofs are about events and numbers, and stop where those are turned into words.
+
+**Questions**
+- Each question is posed by just one event. It's raised only once, and closes only once. A couple's marriage is asked about only one way round.
+- A scene closes exactly the open questions that its event answers. A mystery is answered only by naming the culprit in that mystery. Any other question gets a yes just when the thing asked about happens, and a no just when a death or a choice rules it out. No later scene contradicts a no, except that a vow's breaker may still come to the rescue.
+- The tale's list of loose ends has exactly the questions that were raised and not answered afterward, each once. None but a mystery concerns the dead, and none is the courtship of someone who has married.
+
+**Refusals**
+- An event is refused just when it breaks the rules in src/continuity.stet, which cover the dead, the endangered, the married and what was asked already. Any other is added to the end of the tale.
+- A line that's refused, or isn't read as an event, changes nothing.
+- An event that answers an open question is never refused as asked already, except for a revenge that would only break a vow.
+
+**Stokers**
 - A stoker hears a scene just when they were awake as it began. A guess depends only on their taste and the scenes that they heard. The reason that it cites is one of those scenes, and it never names someone whose death they heard.
-- The tale's list of loose ends has exactly the questions that were raised and not answered afterward, each once.
-- An event that's refused changes nothing, and any other is added to the end of the tale.
+- A remark is worded only from scenes that the stoker heard, questions that they heard asked or answered, and their own guess. A question is worded with its avenger or its theft only for a stoker who heard the revenge or the arrest.
+- A stoker takes up a question only on hearing it raised, or a reminder of it, and takes it as settled only on hearing an event that answers it. So for one who sleeps through the answer, it stays unsettled.
+- A stoker is paid only for a question that they had taken up, only in the scene that closed it, only if they heard that scene, and never twice.
+
+**The night**
+- Steam starts at 8, and changes by the number of stokers awake, less three, within 0 to 8. The night is over just at scene 24 or with no steam, and no scene is told after that. It's won just if there's steam left after scene 24.
+- However the night ends, the last page shown is the account of it, unless the input couldn't be read.
+- Alertness starts at 12, and a scene that's heard moves it by that scene's gain, within 0 to 20. At 0 a stoker sleeps for three scenes, and wakes at 8. A twist wakes every sleeper, and nothing else cuts a nap short.
+- The formulas for a stoker's care, an answer's payoff and a scene's cost are those in NOTES.md. Counting the wait that goes into a payoff, and adding these up into a gain, are only tested.
 
 ## What's only tested
-- Reading your lines, and all the printed words: that the tale, the chart and the loose ends on the screen match what happened.
-- That each suggested line is read as an event that answers its question.
-- That a second betrayal tells no stoker of the grudge, and renews nobody's patience for it.
-- Which other events are refused, and that a suitor or an avenger who was answered with a no can't succeed later.
-- Alertness, the size of a payoff, patience, sleep and steam.
+- That what a stoker says was in the words that they heard. Remarks on drawn nights are checked against those words, and scenes that sound the same have to lead to the same remarks.
+- Reading your lines, and all the printed words: that the scenes, gauges, tale, chart and loose ends on the screen match what happened.
+- That each suggested line is read as an event that answers its question, and is never the revenge that's excepted above. Every suggestion for every question is tried.
+- Each scene's gain, and patience, including that a second betrayal renews nobody's. Whole nights are compared, scene by scene, with a plain model of NOTES.md in src/model.tests.
+- Which answer a stoker guesses, and which reason a refusal gives. These have only examples.
+- The exit codes.
 - The balance. Scripted tellers who drone, never answer or answer at once lose, and those who weave three questions win.
 
-Indexes and arithmetic that aren't proved safe are checked at run time.
+## What's checked at run time
+Indexes and arithmetic that aren't proved safe, and a few assumptions, such as that a rescue always ends a danger. One that failed would stop the game with no account. The proofs don't rule that out.
 
 ## The code
-In src/, `plot` says what raises and answers a question, `tale` holds the events, `guess` and `listener` are a stoker's mind, and `night` plays a turn. `command` reads a line. `prose`, `talk`, `screen` and `account` write the words. NOTES.md has the rules in detail.
+In src/, `plot` says what raises and answers a question, `tale` holds the events, `continuity` states which may come next, `guess` and `listener` are a stoker's mind, and `night` plays a turn. `command` reads a line. `prose`, `talk`, `screen` and `account` write the words. NOTES.md has the rules in detail.
