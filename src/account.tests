@@ -1,8 +1,8 @@
 import ./plot { Event, Question }
 import ./tellers { Teller, play }
 
-fn account_of(events: [Event]) -> Text {
-  var night = Night.new(1)
+fn account_of(events: [Event], seed: Int = 1) -> Text {
+  var night = Night.new(seed)
   for event in events { _ = night.tell(event) }
   account(night).text()
 }
@@ -29,6 +29,39 @@ test "the account says where a stoker nodded off, and why" {
   expect text.contains("== ADRIFT") and text.contains("Finn   .  .  v  z  z  z\n")
   expect text.contains("   3. Nodded off during the scenery, with nothing happening.\n")
   expect text.contains("For next time: There were scenes with nothing to wait for.")
+}
+
+fn advice_in(text: Str) -> Text {
+  unwrapped(text.cut_text("\n== Loose ends").0.cut_text("For next time: ").1 else "")
+}
+
+test "scenery during an open question isn't called having nothing to wait for" {
+  expect advice_in(account_of([:theft(:vera), :stall]))
+    == "Scenes were spent on the scenery. A clue or a reminder passes the time better."
+}
+
+test "a teller isn't blamed for leaving a question that was answered while a stoker slept" {
+  text = account_of(
+    events: [
+      :love(:nell, :vera),
+      :disguise(:nell),
+      :spurn(:vera, :nell),
+      :vow(:vera, :nell),
+      :unmask(:vera, :nell),
+      :love(:nell, :rook),
+      :betray(:vera, :nell),
+      :wed(:nell, :rook),
+      :theft(:jude),
+      :forgive(:nell, :vera),
+      :betray(:vera, :moss),
+      :arrest(:nell, :jude),
+      :forgive(:moss, :vera),
+    ],
+    seed: 12_266,
+  )
+
+  // Each question was answered two or three scenes after it was raised.
+  expect advice_in(text) == ""
 }
 
 test "the chart marks a gain of 3 as leaning in, and a loss of 2 as flagging" {
