@@ -107,3 +107,37 @@ test "the account matches what was seen during the night" (teller: Teller, seed:
   listed = lines[heading + 1..].filter_map(line => line.cut(' ').1)
   expect listed.join("\n") == open.map(question => prose.ask(question)).join("\n")
 }
+
+// A few words from each piece of advice that the latest scene gives grounds for.
+fn deserved_advice(night: Night) -> List<Text> {
+  tale = night.tale
+  scene = tale.events.size - 1
+  open = tale.loose_ends()
+  was_left = open.any(question => night.listeners.any(one => one.patience_left(question) == 0))
+  was_hasty = tale.closed_in(scene).any(question => tale.opening_scene(question) == scene - 1)
+
+  var deserved = List<Text>()
+  if was_left { deserved.push("left until someone gave up") }
+  if was_hasty { deserved.push("before anyone had time to wonder") }
+  if open.size > 4 { deserved.push("Too many questions were open") }
+  if open.is_empty() { deserved.push("nothing to wait for") }
+  if tale.events[scene] == :stall { deserved.push("spent on the scenery") }
+  deserved
+}
+
+test "the advice names only a fault that the teller made, whenever they quit" (seed: u16) {
+  for teller in [Teller.hoarder, :blurter, :rambler, :weaver, :dabbler] {
+    // Tellers seldom choose scenery, so this puts some in.
+    var events = play(teller, seed).tale.events
+    if seed % 2 == 1 { events.insert(seed % events.size, :stall) }
+
+    var night = Night.new(seed), deserved = List<Text>()
+    for event in events {
+      if night.is_over() { break }
+      _ = night.tell(event)
+      deserved.extend(deserved_advice(night))
+      advice = advice_in(account(night).text())
+      expect advice == "" or deserved.any(words => advice.contains(words))
+    }
+  }
+}
