@@ -33,4 +33,5 @@
 - At 0 alertness a stoker sleeps through three scenes, and wakes at 8. A reminder tells them of a question that they slept through.
 - A stoker says no more of the tale than was in the words that they heard. A reminder doesn't name the avenger behind a trap or the theft behind a hanging, so neither does a stoker who heard only that. One who slept through a courtship doesn't say who the suitor was.
 - A clue counts only in the mysteries that the stoker had already heard of.
+- The account's advice names the fault that the crew met most often. A stoker's complaint counts only if the tale bears it out, so giving up on a question whose answer they slept through doesn't.
 - The exit code is 0 however the night ends, 1 if the input can't be read, and 2 for a bad option.

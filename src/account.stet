@@ -1,5 +1,5 @@
 // What the storyteller takes away: the tale, how each stoker took it, and the loose ends.
-import ./listener { Entry, Listener, Verdict }
+import ./listener { Entry, Listener, Verdict, max_followed }
 import ./night { Night }
 import ./page { Page }
 import ./prose
@@ -128,34 +128,48 @@ fn cause_of_thrill(verdict: Verdict) -> Str {
   }
 }
 
+table Fault | advice: Str {
+  slow      | "Questions were left until someone gave up. Answer the oldest sooner, or remind them of it."
+  hasty     | "Answers came before anyone had time to wonder. Put a scene or two in between."
+  crowded   | "Too many questions were open at once. Close one before you raise a fifth."
+  empty     | "There were scenes with nothing to wait for. Raise the next question before you answer the last."
+  scenic    | "Scenes were spent on the scenery. A clue or a reminder passes the time better."
+}
+
 // Names the fault that the crew met most often.
 fn add_advice(edit page: Page, night: Night) {
-  entries = night.listeners.flat_map(listener => listener.diary)
-  reactions = entries.flat_map(entry => entry.reactions)
-  payoffs = entries.flat_map(entry => entry.payoffs)
-  faults = [
-    (
-      reactions.count(reaction => reaction is :gives_up(_)),
-      "Questions were left until someone gave up. Answer the oldest sooner, or remind them of it.",
-    ),
-    (
-      payoffs.count(payoff => payoff.verdict == :too_soon),
-      "Answers came before anyone had time to wonder. Put a scene or two in between.",
-    ),
-    (
-      reactions.count(reaction => reaction == :muddled),
-      "Too many questions were open at once. Close one before you raise a fifth.",
-    ),
-    (
-      reactions.count(reaction => reaction == :bored),
-      "There were scenes with nothing to wait for. Raise the next question before you answer the last.",
-    ),
-  ]
-
-  if faults.max_by(((times, _)) => times) is some((times, advice)) and times > 0 {
-    page.line()
-    page.paragraph(advice, lead: "For next time: ")
+  var faults = List<Fault>()
+  for listener in night.listeners {
+    for scene, entry in listener.diary { faults.extend(faults_in(night.tale, scene, entry)) }
   }
+
+  if Fault.all.max_by(fault => faults.count(met => met == fault)) is some(worst)
+      and faults.has(worst) {
+    page.line()
+    page.paragraph(worst.advice, lead: "For next time: ")
+  }
+}
+
+// A stoker who has napped is out of step with the tale, so a complaint counts only if the tale
+// bears it out.
+fn faults_in(tale: Tale, scene: Int, entry: Entry) -> List<Fault> {
+  open = tale.open_after(scene)
+  var faults = List<Fault>()
+  for reaction in entry.reactions {
+    match reaction {
+      :gives_up(question) if open.has(question) => faults.push(:slow)
+      :muddled if open.size > max_followed => faults.push(:crowded)
+      :bored if open.is_empty() => faults.push(:empty)
+      :bored if entry.heard == :stall => faults.push(:scenic)
+      else => {}
+    }
+  }
+
+  for payoff in entry.payoffs {
+    if tale.opening_scene(payoff.question) == scene - 1 { faults.push(:hasty) }
+  }
+
+  faults
 }
 
 fn add_loose_ends(edit page: Page, tale: Tale) {

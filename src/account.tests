@@ -1,3 +1,4 @@
+import ./cast { Character }
 import ./plot { Event, Question }
 import ./tellers { Teller, play }
 
@@ -62,6 +63,14 @@ test "a teller isn't blamed for leaving a question that was answered while a sto
 
   // Each question was answered two or three scenes after it was raised.
   expect advice_in(text) == ""
+}
+
+test "each fault gets its own advice" {
+  expect advice_in(account_of([Event.theft(:vera)] + List.filled(5, Event.clue(:rook))))
+    .starts_with("Questions were left")
+  expect advice_in(account_of([:theft(:vera), :arrest(:rook, :vera)])).starts_with("Answers came")
+  expect advice_in(account_of(Character.all.map(who => Event.theft(who)))).starts_with("Too many")
+  expect advice_in(account_of([:wed(:rook, :vera)])).contains("nothing to wait for")
 }
 
 test "the chart marks a gain of 3 as leaning in, and a loss of 2 as flagging" {

@@ -10,7 +10,7 @@ const waking_alertness = 8
 const nap_scenes = 3
 
 // More questions than this are too many to follow.
-const max_followed = 4
+pub const max_followed = 4
 
 pub type Alertness = Int where 0 <= it <= max_alertness
 

@@ -124,6 +124,13 @@ pub fn Tale.loose_ends(self) -> List<Question> {
   @questions().filter(question => @is_open(question))
 }
 
+// The loose ends as they stood when this scene had been told.
+pub fn Tale.open_after(self, scene: Int) -> List<Question> {
+  require 0 <= scene < @events.size
+
+  Tale { events: @events[..scene + 1] }.loose_ends()
+}
+
 // The questions that `tell` returned for this scene.
 pub fn Tale.closed_in(self, scene: Int) -> List<Question> {
   require 0 <= scene < @events.size
