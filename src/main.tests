@@ -1,10 +1,10 @@
 // These tests run the real main on a simulated machine.
 import server/scenarios { run_command }
 
-fn transcript(input: Str) -> Text {
+fn transcript(input: Str, seed: Int = 1) -> Text {
   var output = ""
   scenarios.run(main, autostart: false, () => {
-    result = run_command("--seed 1", input: input)
+    result = run_command("--seed {seed}", input: input)
     expect result.exit_code == 0 and result.stderr == ""
     output = result.stdout
   })
@@ -147,6 +147,19 @@ test "a night whose steam runs out in the last scene is lost" with scenarios {
   won = transcript(fourteen_scenes + "spurn nell rook\n" + "stall\n".repeat(9))
   expect won.contains("scene 24 of 24. Steam [#.......]")
   expect won.contains("== DAWN") and not won.contains("== ADRIFT")
+}
+
+test "a stoker who nods off in the last scene has closed an eye" with scenarios {
+  output = transcript(
+    "peril vera\nlove moss vera\nvow vera moss\nescape vera\nvow nell moss\nspurn vera moss\n"
+      + "betray vera moss\nbetray nell moss\ntheft jude\nforgive moss vera\nrevenge moss nell\n"
+      + "remind 7\nlove nell rook\nremind 7\nbetray jude vera\narrest moss jude\nescape nell\n"
+      + "spurn rook nell\nforgive vera jude\nperil jude\nrescue rook moss\ndisguise nell\n"
+      + "death jude\nlove rook moss\n",
+    seed: 86,
+  )
+  expect turn(output, 24).contains("Kwame shuts his eyes to think, and begins to snore.")
+  expect output.contains("steams into port.\nThere was a nap or two")
 }
 
 test "a night that's lost still gives the tale, the account and the loose ends" with scenarios {
