@@ -33,5 +33,6 @@
 - At 0 alertness a stoker sleeps through three scenes, and wakes at 8. A reminder tells them of a question that they slept through.
 - A stoker says no more of the tale than was in the words that they heard. A reminder doesn't name the avenger behind a trap or the theft behind a hanging, so neither does a stoker who heard only that. One who slept through a courtship doesn't say who the suitor was.
 - A clue counts only in the mysteries that the stoker had already heard of.
+- The words at dawn go by how many times anyone nodded off, even in the last scene: never, once or twice, or more.
 - The account's advice names the fault that the crew met most often. A stoker's complaint counts only if the tale bears it out, so giving up on a question whose answer they slept through doesn't.
 - The exit code is 0 however the night ends, 1 if the input can't be read, and 2 for a bad option.

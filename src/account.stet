@@ -28,10 +28,10 @@ fn add_ending(edit page: Page, night: Night) {
   if night.is_won() {
     page.heading("DAWN")
     page.paragraph("Gray light comes down the ventilator, and the Halcyon steams into port.")
-    page.paragraph(match night.scenes_slept() {
+    page.paragraph(match night.naps() {
       0 => "Not one stoker closed an eye. They'll be telling this on other ships."
-      1..=6 => "There was a nap or two, but you have a bucket here whenever you want it."
-      else => "It was a near thing, and there was a good deal of snoring."
+      1..=2 => "There was a nap or two, but you have a bucket here whenever you want it."
+      else => "There was a good deal of snoring, but the engine never stopped."
     })
   } else if night.is_over() {
     page.heading("ADRIFT")

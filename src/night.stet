@@ -75,9 +75,9 @@ pub fn Night.is_won(self) -> Bool {
   @is_dawn() and @steam > 0
 }
 
-// Added up over the whole crew.
-pub fn Night.scenes_slept(self) -> Int {
-  @listeners.sum(listener => listener.diary.count(entry => entry.heard is none))
+// How many times anyone has nodded off, even if the night ended before they missed a scene.
+pub fn Night.naps(self) -> Int {
+  @listeners.sum(listener => listener.diary.count(entry => entry.reactions.has(:nods_off)))
 }
 
 // Plays one turn, and returns the questions that it closed.

@@ -8,6 +8,11 @@ test "droning, never answering and answering at once all lose" (seed: u16) {
   }
 }
 
+// Added up over the whole crew.
+fn Night.scenes_slept(self) -> Int {
+  @listeners.sum(listener => listener.diary.count(entry => entry.heard is none))
+}
+
 test "weaving reaches dawn, and watching the crew keeps more of them awake" {
   var slept_weaving = 0, slept_watching = 0
   for seed in 0..10 {
