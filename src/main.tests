@@ -61,6 +61,11 @@ test "quitting, or the end of the input, still gives the tale and its loose ends
   expect output.ends_with("=\n#1 Who stole Vera's sapphire?\n")
 }
 
+test "a suitor who tries to spurn isn't told that the courtship isn't open" with scenarios {
+  expect turn(transcript("love jude vera\nspurn jude vera\n"), 2)
+    == "It's Jude who loves Vera, so only Vera can say no.\n"
+}
+
 const traitors_vow = "betray nell jude\nvow nell jude\n"
 
 test "a traitor can break a vow, as the game suggests" with scenarios {
