@@ -1,7 +1,7 @@
 // What keeps a tale from contradicting itself, stated apart from the code in `Tale.refusal`.
 import ./cast { Character }
 import ./plot { Danger, Event, Question }
-import ./tale { Tale, closes, is_raised, is_unanswered }
+import ./tale { Refusal, Tale, closes, is_raised, is_unanswered }
 
 pub spec fn is_alive(events: [Event], who: Character) -> Bool { not events.has(:death(who)) }
 
@@ -68,6 +68,22 @@ pub spec fn can_follow(events: [Event], event: Event) -> Bool {
     :clue(a) => is_alive(events, a) and is_suspect(events, a)
     :remind(question) => is_unanswered(events, question)
     :stall => true
+  }
+}
+
+// What the player is told when the event is refused is so.
+pub spec fn is_true_reason(events: [Event], event: Event, reason: Refusal) -> Bool {
+  match reason {
+    :same_person => event.pair() is some((a, b)) and a == b
+    :dead(who) => not is_alive(events, who)
+    :in_danger(who) => is_in_danger(events, who)
+    :safe(who) => is_alive(events, who) and not is_in_danger(events, who)
+    :married(who) => is_married(events, who)
+    :spurned(beloved, suitor) => events.has(:spurn(beloved, suitor))
+    :no_mystery(who) => not is_suspect(events, who)
+    :not_open(question) => not is_unanswered(events, question)
+      and not (question is :courtship(a, b) and is_unanswered(events, :courtship(b, a)))
+    :already_asked(question) => is_raised(events, question)
   }
 }
 

@@ -1,7 +1,7 @@
 // The tale so far. It stores only its events, and what's open or closed is worked out from them, so
 // the two can't disagree. A scene is a position in that list.
 import ./cast { Character }
-import ./continuity { can_follow }
+import ./continuity { can_follow, is_true_reason }
 import ./plot { Event, Question }
 
 pub type Tale { pub readonly events: List<Event> = [] }
@@ -159,6 +159,7 @@ pub fn Tale.tell(edit self, event: Event) -> List<Question> {
 
 pub fn Tale.refusal(self, event: Event) -> Refusal? {
   claim (result is none) == can_follow(@events, event)
+  claim if result is some(reason) { is_true_reason(@events, event, reason) }
 
   // A vow can be broken even by someone who has betrayed its ward before.
   breaks_vow = event is :betray(traitor, ward) and @is_open(:loyalty(traitor, ward))
