@@ -30,7 +30,7 @@ The proofs are about events and numbers, and stop where those are turned into wo
 - The tale's list of loose ends has exactly the questions that were raised and not answered afterward, each once. None but a mystery concerns the dead, and none is the courtship of someone who has married.
 
 **Refusals**
-- An event is refused just when it breaks the rules in src/continuity.stet, which cover the dead, the endangered, the married and what was asked already. Any other is added to the end of the tale.
+- An event is refused just when it breaks the rules in src/continuity.stet, which cover the dead, the endangered, the married and what was asked already. Any other is added to the end of the tale. The reason for a refusal is always true.
 - A line that's refused, or isn't read as an event, changes nothing.
 - An event that answers an open question is never refused as asked already, except for a revenge that would only break a vow.
 
@@ -51,7 +51,7 @@ The proofs are about events and numbers, and stop where those are turned into wo
 - Reading your lines, and all the printed words: that the scenes, gauges, tale, chart and loose ends on the screen match what happened.
 - That each suggested line is read as an event that answers its question, and is never the revenge that's excepted above. Every suggestion for every question is tried.
 - Each scene's gain, and patience, including that a second betrayal renews nobody's. Whole nights are compared, scene by scene, with a plain model of NOTES.md in src/model.tests.
-- Which answer a stoker guesses, and which reason a refusal gives. These have only examples.
+- Which answer a stoker guesses, and which reason a refusal gives when several are true. These have only examples.
 - The exit codes.
 - The balance. Scripted tellers who drone, never answer or answer at once lose, and those who weave three questions win.
 

@@ -80,6 +80,7 @@ pub spec fn is_true_reason(events: [Event], event: Event, reason: Refusal) -> Bo
     :safe(who) => is_alive(events, who) and not is_in_danger(events, who)
     :married(who) => is_married(events, who)
     :spurned(beloved, suitor) => events.has(:spurn(beloved, suitor))
+    :wrong_way(suitor, beloved) => is_unanswered(events, :courtship(suitor, beloved))
     :no_mystery(who) => not is_suspect(events, who)
     :not_open(question) => not is_unanswered(events, question)
       and not (question is :courtship(a, b) and is_unanswered(events, :courtship(b, a)))

@@ -172,6 +172,8 @@ pub fn refusal(refusal: Refusal) -> Text {
     :safe(who) => "{who} isn't in any danger."
     :married(who) => "{who} has married, and nobody in this tale marries twice."
     :spurned(beloved, suitor) => "{beloved} told {suitor} no, and meant it."
+    :wrong_way(suitor, beloved) =>
+      "It's {suitor} who loves {beloved}, so only {beloved} can say no."
     :no_mystery(suspect) => "There's no open mystery in which {suspect} could be a suspect."
     :not_open(question) => "That question isn't open: {prose.ask(question)}"
     :already_asked(question) => "You've asked that already: {prose.ask(question)}"

@@ -28,6 +28,7 @@ pub type Refusal =
   | safe(Character)
   | married(Character)
   | spurned(beloved: Character, suitor: Character)
+  | wrong_way(suitor: Character, beloved: Character)
   | no_mystery(suspect: Character)
   | not_open(Question)
   | already_asked(Question)
@@ -227,7 +228,9 @@ fn Tale.unless_eligible(self, a: Character, b: Character) -> Refusal? {
 }
 
 fn Tale.unless_open(self, question: Question) -> Refusal? {
-  if @is_open(question) { none } else { :not_open(question) }
+  if @is_open(question) { return none }
+  if question is :courtship(a, b) and @is_open(:courtship(b, a)) { return :wrong_way(b, a) }
+  :not_open(question)
 }
 
 fn Tale.unless_suspect(self, suspect: Character) -> Refusal? {
