@@ -48,6 +48,33 @@ test "a sleeper is silent until they wake" (seed: u16) {
   }
 }
 
+// What the crew say after the last of the events.
+fn remarks_after(seed: Int, events: [Event]) -> List<Text> {
+  var night = Night.new(seed)
+  for event in events { _ = night.tell(event) }
+  remarks(night.listeners)
+}
+
+fn is_shout(remark: Str) -> Bool {
+  ["NO! ", "THE DEVIL! ", "OF COURSE! ", "WHAT! "].any(word => remark.contains(word))
+}
+
+test "the shout that wakes a sleeper is heard, even if its scene pays better for something else" {
+  said = remarks_after(1023, [
+    :wed(:moss, :nell),
+    :betray(:nell, :moss),
+    :vow(:rook, :moss),
+    :vow(:jude, :nell),
+    :vow(:nell, :moss),
+    :revenge(:moss, :nell),
+    :betray(:rook, :moss),
+    :rescue(:jude, :nell),
+  ])
+
+  expect said[0].starts_with("Dolly, jolted awake")
+  expect said.any(line => is_shout(line))
+}
+
 test "stokers who share a guess don't repeat it" {
   var night = Night.new(1)
   for event in [Event.vow(:rook, :nell), :peril(:nell)] { _ = night.tell(event) }
