@@ -75,6 +75,19 @@ test "the shout that wakes a sleeper is heard, even if its scene pays better for
   expect said.any(line => is_shout(line))
 }
 
+test "a stoker shouts just when a scene was a twist to them" (seed: u16) {
+  for teller in [Teller.rambler, :weaver, :dabbler] {
+    var night = Night.new(seed)
+    for scene, event in play(teller, seed).tale.events {
+      _ = night.tell(event)
+      for listener in night.listeners {
+        expect remarks([listener]).any(line => is_shout(line))
+          == listener.diary[scene].payoffs.any(payoff => payoff.verdict == :twist)
+      }
+    }
+  }
+}
+
 test "stokers who share a guess don't repeat it" {
   var night = Night.new(1)
   for event in [Event.vow(:rook, :nell), :peril(:nell)] { _ = night.tell(event) }
