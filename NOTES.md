@@ -27,7 +27,7 @@
 - Alertness runs from 0 to 20, and starts at 12. A scene costs 3, then 4 from scene 9, and 5 from scene 17.
 - Each scene, a stoker gains their care for the best question that they follow: 1, plus 2 if it's about their favorite, plus 1 if it's their kind of story.
 - An answer pays that care, plus 1 for each two scenes waited (at most 3), plus 2 for a twist. It pays nothing in the very next scene, after the stoker has given up, or if they never heard the question.
-- A twist is a wrong guess that had a reason in the tale. Its shout wakes the sleepers, too late to hear that scene. It wakes them even if the stoker's printed remark is about something else, such as a favorite's death.
+- A twist is a wrong guess that had a reason in the tale. Its shout wakes the sleepers, too late to hear that scene. A misled stoker always shouts, even in mourning a favorite or just before nodding off.
 - Finn gives up on a question after 4 scenes, Dolly and Olaf after 6, and Kwame after 8. The first clue or reminder that recalls it starts the count again, and later ones don't.
 - Giving up on a question costs 2, and so does following more than four. Scenery, or a scene with nothing to wait for, costs 1.
 - At 0 alertness a stoker sleeps through three scenes, and wakes at 8. A reminder tells them of a question that they slept through.

@@ -46,25 +46,33 @@ fn remark(listener: Listener, edit spoken: List<Spoken>) -> Text? {
 
   entry = try listener.diary.last()
   stoker = listener.taste.stoker
-  if entry.reactions.has(:nods_off) { return nodding_off(stoker) }
+  is_dozing = entry.reactions.has(:nods_off)
 
   var words = List<Text>()
-  if entry.heard == :death(listener.taste.favorite) {
+  if entry.heard == :death(listener.taste.favorite) and not is_dozing {
     words.push(grief(stoker, listener.taste.favorite.title))
-  } else if entry.payoffs.max_by(payoff => payoff.thrill) is some(best) {
+  }
+
+  // A twist is always shouted, since that's what wakes the sleepers.
+  if entry.payoffs.max_by(payoff => (payoff.verdict == :twist, payoff.thrill)) is some(best)
+      and (best.verdict == :twist or (words.is_empty() and not is_dozing)) {
     words.push(cheer(listener, best))
   }
 
   // Of the other things on their mind, they say only the most pressing.
   for reaction in entry.reactions.sorted_by(reaction => -urgency(listener, reaction)) {
-    if comment(listener, reaction, edit spoken) is some(text) {
+    if not is_dozing and comment(listener, reaction, edit spoken) is some(text) {
       words.push(text)
       break
     }
   }
 
-  if words.is_empty() { return none }
-  "{stoker}{manner(entry.reactions)}: \"{words.join("\" Then: \"")}\""
+  if words.is_empty() {
+    return if is_dozing { nodding_off(stoker) } else { none }
+  }
+
+  said = "{stoker}{manner(entry.reactions)}: \"{words.join("\" Then: \"")}\""
+  if is_dozing { "{said} {nodding_off(stoker)}" } else { said }
 }
 
 fn manner(reactions: [Reaction]) -> Str {
