@@ -88,6 +88,13 @@ test "a stoker shouts just when a scene was a twist to them" (seed: u16) {
   }
 }
 
+test "a stoker who changes their guess says so, even with a new question on their mind" {
+  events: List<Event> = [:theft(:nell), :betray(:vera, :nell), :arrest(:vera, :nell)]
+  expect remarks_after(49, events[..1])[0].starts_with("Olaf: \"Moss took that spyglass.")
+  expect remarks_after(49, events[..2])[1].contains("Vera took that spyglass.")
+  expect remarks_after(49, events)[1].starts_with("Olaf: \"Told you.")
+}
+
 test "stokers who share a guess don't repeat it" {
   var night = Night.new(1)
   for event in [Event.vow(:rook, :nell), :peril(:nell)] { _ = night.tell(event) }
