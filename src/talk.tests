@@ -1,3 +1,4 @@
+import ./cast { Character }
 import ./crew { Taste }
 import ./night { Night }
 import ./plot { Event }
@@ -93,6 +94,58 @@ test "a stoker who changes their guess says so, even with a new question on thei
   expect remarks_after(49, events[..1])[0].starts_with("Olaf: \"Moss took that spyglass.")
   expect remarks_after(49, events[..2])[1].contains("Vera took that spyglass.")
   expect remarks_after(49, events)[1].starts_with("Olaf: \"Told you.")
+}
+
+// The guesses that a player would take from a scene's remarks. One who agrees with another stoker
+// has to leave no doubt about which guess they mean.
+fn guesses_aloud(listeners: [Listener]) -> List<Spoken> {
+  answers = [Answer.yes, :no] + Character.all.map(who => Answer.it_was(who))
+  var guesses = List<Spoken>()
+  for remark in remarks(listeners) {
+    speaker = listeners.first_where(one => remark.starts_with(one.taste.stoker.title))
+      else panic("a remark begins with its stoker")
+    stoker = speaker.taste.stoker
+    for words in remark.split_text(" Then: ") {
+      var meant =
+        guesses.filter(said => said.stoker != stoker and words.contains(said.stoker.title))
+      if Set.of(meant.map(said => prose.topic(said.question))).size > 1 {
+        meant.retain(said => words.contains(prose.topic(said.question)))
+        expect not meant.is_empty()
+      }
+
+      meant.retain(said => speaker.followed().has(said.question))
+      guesses.extend(meant.map(said => Spoken { ..said, stoker }))
+      for question in speaker.followed() {
+        for answer in answers {
+          fits = (answer is :it_was(_)) == (question.genre() == :mystery)
+          if fits and words.contains(prediction(question, answer)) {
+            guesses.push(Spoken { stoker, question, answer })
+          }
+        }
+      }
+    }
+  }
+
+  guesses
+}
+
+test "a stoker's guess at a question that they follow is the last that they said" (seed: u16) {
+  for teller in [Teller.rambler, :weaver, :dabbler] {
+    var night = Night.new(seed), spoken = List<Spoken>()
+    for event in play(teller, seed).tale.events {
+      _ = night.tell(event)
+      spoken.extend(guesses_aloud(night.listeners))
+      for listener in night.listeners {
+        stoker = listener.taste.stoker
+        for question in listener.followed() {
+          made = listener.guess(question) else continue
+          latest = spoken.last_where(said => said.stoker == stoker and said.question == question)
+            else continue
+          expect latest.answer == made.answer
+        }
+      }
+    }
+  }
 }
 
 test "stokers who share a guess don't repeat it" {
