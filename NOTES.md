@@ -31,6 +31,7 @@
 - Finn gives up on a question after 4 scenes, Dolly and Olaf after 6, and Kwame after 8. The first clue or reminder that recalls it starts the count again, and later ones don't.
 - Giving up on a question costs 2, and so does following more than four. Scenery, or a scene with nothing to wait for, costs 1.
 - At 0 alertness a stoker sleeps through three scenes, and wakes at 8. A reminder tells them of a question that they slept through.
+- A stoker says aloud only the most pressing thing on their mind, and may keep a first guess to themselves. But they always say so when they change their guess at a question that they follow, and they guess again when one that they had given up on is renewed.
 - A stoker says no more of the tale than was in the words that they heard. A reminder doesn't name the avenger behind a trap or the theft behind a hanging, so neither does a stoker who heard only that. One who slept through a courtship doesn't say who the suitor was.
 - A clue counts only in the mysteries that the stoker had already heard of.
 - The words at dawn go by how many times anyone nodded off, even in the last scene: never, once or twice, or more.

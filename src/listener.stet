@@ -50,6 +50,7 @@ pub type Verdict = too_soon | too_late | twist | called_it | surprised
 pub type Reaction =
   | wonders(Question)
   | reconsiders(Question)
+  | guesses_again(Question)
   | gives_up(Question)
   | missed_the_start(Question)
   | muddled
@@ -80,7 +81,8 @@ pub spec fn Payoff.is_grounded(self, diary: [Entry]) -> Bool {
 
 pub spec fn Reaction.is_grounded(self, diary: [Entry]) -> Bool {
   match self {
-    :wonders(question) | :reconsiders(question) | :gives_up(question) => was_asked(diary, question)
+    :wonders(question) | :gives_up(question) => was_asked(diary, question)
+    :reconsiders(question) | :guesses_again(question) => was_asked(diary, question)
     :missed_the_start(question) => was_answered(diary, question)
     :muddled | :bored | :nods_off | :wakes | :roused => true
   }
@@ -256,10 +258,11 @@ pub fn Listener.listen(edit self, event: Event, raised: Question?, closed: [Ques
   payoffs = @payoffs(event, closed)
   missed = closed.filter(question => not payoffs.any(payoff => payoff.question == question))
   var reactions = missed.map(question => Reaction.missed_the_start(question))
-  reactions.extend(@second_thoughts(event))
 
+  was_followed = @followed()
   @wonders.retain(wonder => not event.answers(wonder.question))
   @freshen(event)
+  reactions.extend(@second_thoughts(event, was_followed))
   if @news_in(event, raised) is some(question) {
     @wonders.push(Wonder { question, first_heard: scene, fades_at: scene + @taste.stoker.patience })
     reactions.push(:wonders(question))
@@ -310,19 +313,18 @@ fn Listener.news_in(self, event: Event, raised: Question?) -> Question? {
   if @wonders.any(wonder => wonder.question == question) { none } else { question }
 }
 
-// The followed questions that the event leaves open, but recalls or changes the stoker's mind
-// about.
-fn Listener.second_thoughts(self, event: Event) -> List<Reaction> {
+// What the event does to the questions that they'll go on following. They guess again if it changes
+// their mind, or renews one that they had given up on, whose guess may have changed since.
+fn Listener.second_thoughts(self, event: Event, was_followed: [Question]) -> List<Reaction> {
   claim every reaction in result { reaction.is_grounded(@diary) }
 
   heard = @heard() + [event]
-  @followed()
-    .filter(question => not event.answers(question))
-    .filter(question => {
-      event.recalls(question)
-        or guess.guess(@taste, heard, question)?.answer != @guess(question)?.answer
-    })
-    .map(question => Reaction.reconsiders(question))
+  @wonders.filter(wonder => @diary.size < wonder.fades_at).filter_map(wonder => {
+    question = wonder.question
+    has_changed = guess.guess(@taste, heard, question)?.answer != @guess(question)?.answer
+    if has_changed or not was_followed.has(question) { return Reaction.guesses_again(question) }
+    if event.recalls(question) { Reaction.reconsiders(question) } else { none }
+  })
 }
 
 // Being recalled renews a question, even one that was given up on, but only the first time.
@@ -361,8 +363,9 @@ fn weariness(scene: Int) -> Int {
 }
 
 table cost(reaction: Reaction) -> Int {
-  :gives_up(_) or :muddled       => 2
-  :bored                         => 1
-  :wonders(_) or :reconsiders(_) or :missed_the_start(_) => 0
-  :nods_off or :wakes or :roused => 0
+  :gives_up(_) or :muddled                  => 2
+  :bored                                    => 1
+  :wonders(_) or :reconsiders(_)            => 0
+  :guesses_again(_) or :missed_the_start(_) => 0
+  :nods_off or :wakes or :roused            => 0
 }

@@ -95,7 +95,7 @@ test "a stoker who slept through an answer goes on guessing, until an event rule
   events: List<Event> = [:theft(:vera), :arrest(:nell, :vera), :theft(:jude), :clue(:rook)]
   sleeper = after(kwame, events, asleep: [1])
   expect sleeper.hook() == :thief(:vera) and sleeper.guess(:thief(:vera))?.answer == :it_was(:rook)
-  expect sleeper.latest().reactions.has(:reconsiders(:thief(:vera)))
+  expect sleeper.latest().reactions.has(:guesses_again(:thief(:vera)))
 
   courting: List<Event> = [:love(:jude, :vera), :spurn(:vera, :jude), :wed(:moss, :vera)]
   expect after(kwame, courting, asleep: [1]).followed() == []

@@ -59,11 +59,14 @@ fn remark(listener: Listener, edit spoken: List<Spoken>) -> Text? {
     words.push(cheer(listener, best))
   }
 
-  // Of the other things on their mind, they say only the most pressing.
+  // Of the other things on their mind, they say only the most pressing. But they never keep a new
+  // guess to themselves, since the answer will be judged against it.
+  var has_said_enough = is_dozing
   for reaction in entry.reactions.sorted_by(reaction => -urgency(listener, reaction)) {
-    if not is_dozing and comment(listener, reaction, edit spoken) is some(text) {
+    if has_said_enough and reaction is not :guesses_again(_) { continue }
+    if comment(listener, reaction, edit spoken) is some(text) {
       words.push(text)
-      break
+      has_said_enough = true
     }
   }
 
@@ -89,7 +92,8 @@ fn urgency(listener: Listener, reaction: Reaction) -> Int {
   match reaction {
     :gives_up(question) => 30 + listener.care(question)
     :muddled => 20
-    :wonders(question) | :reconsiders(question) => 10 + listener.care(question)
+    :wonders(question) | :reconsiders(question) | :guesses_again(question) =>
+      10 + listener.care(question)
     :missed_the_start(_) | :bored | :nods_off | :wakes | :roused => 0
   }
 }
@@ -105,6 +109,7 @@ fn comment(listener: Listener, reaction: Reaction, edit spoken: List<Spoken>) ->
         none
       }
     }
+    :guesses_again(question) => guess_aloud(listener, question, edit spoken)
     :gives_up(question) => giving_up(stoker, prose.topic(question))
     :missed_the_start(question) =>
       "Hold on, when did we hear about {prose.topic_as_answered(question)}?"
@@ -130,12 +135,14 @@ fn guess_aloud(listener: Listener, question: Question, edit spoken: List<Spoken>
   made = listener.guess(question) else return "But there's nobody left it could be!"
   stoker = listener.taste.stoker
   scene = listener.diary.size
-  if spoken.first_where(said => said.question == question and said.answer == made.answer)
-      is some(same) {
-    return agreement(stoker, same.stoker, scene)
+  same = spoken.first_where(said => said.question == question and said.answer == made.answer)
+  spoken.push(Spoken { stoker, question, answer: made.answer })
+  if same?.stoker is some(other) {
+    agreed = agreement(stoker, other, scene)
+    is_clear = spoken.count(said => said.stoker == other) == 1
+    return if is_clear { agreed } else { "{prose.topic(question)}? {agreed}" }
   }
 
-  spoken.push(Spoken { stoker, question, answer: made.answer })
   grounds = if made.because is some(event) {
     pick(scene + Int(stoker), [
       "Remember {prose.mention(event)}?",

@@ -92,7 +92,10 @@ test "a stoker shouts just when a scene was a twist to them" (seed: u16) {
 test "a stoker who changes their guess says so, even with a new question on their mind" {
   events: List<Event> = [:theft(:nell), :betray(:vera, :nell), :arrest(:vera, :nell)]
   expect remarks_after(49, events[..1])[0].starts_with("Olaf: \"Moss took that spyglass.")
-  expect remarks_after(49, events[..2])[1].contains("Vera took that spyglass.")
+
+  said = remarks_after(49, events[..2])
+  expect said[0].contains("Vera took that spyglass.")
+  expect said[1].ends_with("Then: \"Nell's spyglass? For once, Dolly is right.\"")
   expect remarks_after(49, events)[1].starts_with("Olaf: \"Told you.")
 }
 
