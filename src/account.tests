@@ -73,6 +73,19 @@ test "each fault gets its own advice" {
   expect advice_in(account_of([:wed(:rook, :vera)])).contains("nothing to wait for")
 }
 
+test "a muddled stoker is the teller's fault only if five questions were open" {
+  var tale = Tale.new()
+  for who in Character.all { _ = tale.tell(:theft(who)) }
+  entry = Entry { heard: :theft(:jude), reactions: [:muddled] }
+  expect faults_in(tale, 3, entry) == [] and faults_in(tale, 4, entry) == [:crowded]
+}
+
+test cause_of_thrill {
+  :twist     => "thoroughly misled"
+  :called_it => "proud to have seen it coming"
+  :surprised => "taken by surprise"
+}
+
 test "the chart marks a gain of 3 as leaning in, and a loss of 2 as flagging" {
   marks = List.filled_by(7, at => Text(mark(Entry { heard: :stall, gain: at - 3 })))
   expect marks.join("") == "..----!"

@@ -64,6 +64,12 @@ test "a reminder renews a question only once" {
   expect after(finn, [Event.theft(:vera)] + reminders).followed() == []
 }
 
+test "a stoker guesses again when a question that they had given up on is renewed" {
+  events = [Event.theft(:vera)] + List.filled(4, Event.stall) + [:remind(:thief(:vera))]
+  expect after(finn, events).latest().reactions.has(:guesses_again(:thief(:vera)))
+  expect after(kwame, events).latest().reactions == [:reconsiders(:thief(:vera))]
+}
+
 test "five questions at once are a muddle" {
   thefts = Character.all.map(who => Event.theft(who))
   expect not after(kwame, thefts[..4]).latest().reactions.has(:muddled)

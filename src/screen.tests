@@ -69,6 +69,18 @@ test "a number or a suggested line on the screen can be typed back in" (seed: u1
   }
 }
 
+test "the gauges say when a stoker is hooked on a question that's closed" (seed: u16) {
+  var night = Night.new(seed)
+  for event in play(:dabbler, seed).tale.events {
+    _ = night.tell(event)
+    for listener in night.listeners.filter(listener => listener.is_awake()) {
+      question = listener.hook() else continue
+      expect mood(listener, night.tale).starts_with("slept through the answer")
+        == not night.tale.is_open(question)
+    }
+  }
+}
+
 test refusal {
   :dead(:moss)           => "Moss is dead."
   :married(:jude)        => "Jude has married, and nobody in this tale marries twice."
