@@ -2,6 +2,9 @@
 
 ## Open questions about the spec
 - Rule 9 says that a stoker who sleeps through an answer goes on wondering. Should that outlast a later event that would have answered the question too, such as hearing the beloved marry someone else? Today they drop the question then, silently and unpaid, since going on would be absurd.
+- Should Ctrl-C, or input that fails partway through a night, still print the tale and the account? Today the game just stops, and only `quit` or the end of the input prints them.
+- Should the game suggest only lines that can be told right now? Today it suggests `rescue A B` for a vow even while B is safe, and `arrest WHO A` even when every suspect is dead, and then refuses them at no cost.
+- Should someone in danger be able to vow, fall in love, spurn or forgive? Today they can, and the words don't allow for it, so Jude may walk to Vera's gate while he's trapped in the mine.
 
 ## Rules that must always hold
 1. A question closes only when an event really answers it.
@@ -36,4 +39,4 @@
 - A clue counts only in the mysteries that the stoker had already heard of.
 - The words at dawn go by how many times anyone nodded off, even in the last scene: never, once or twice, or more.
 - The account's advice names the fault that the crew met most often. A stoker's complaint counts only if the tale bears it out, so giving up on a question whose answer they slept through doesn't.
-- The exit code is 0 however the night ends, 1 if the input can't be read, and 2 for a bad option.
+- The exit code is 0 however the night ends, 1 if the input can't be read, 2 for a bad option, and 101 if the output can't be written.

@@ -36,19 +36,21 @@ The proofs are about events and numbers, and stop where those are turned into wo
 
 **Stokers**
 - A stoker hears a scene just when they were awake as it began. A guess depends only on their taste and the scenes that they heard. The reason that it cites is one of those scenes, and it never names someone whose death they heard.
-- A remark is worded only from scenes that the stoker heard, questions that they heard asked or answered, and their own guess. A question is worded with its avenger or its theft only for a stoker who heard the revenge or the arrest.
-- A stoker takes up a question only on hearing it raised, or a reminder of it, and takes it as settled only on hearing an event that answers it. So for one who sleeps through the answer, it stays unsettled.
+- A remark is worded only from scenes that the stoker heard, questions that they heard asked or answered, and their own guess or their agreement with another's. A question is worded with its avenger or its theft only for a stoker who heard the revenge or the arrest.
+- A stoker takes up a question only on hearing it raised, or a reminder of it, and takes it as settled only on hearing an event that answers it. So for one who sleeps through the answer, it stays unsettled until they hear another event that would have answered it.
 - A stoker is paid only for a question that they had taken up, only in the scene that closed it, only if they heard that scene, and never twice.
 
 **The night**
 - Steam starts at 8, and changes by the number of stokers awake, less three, within 0 to 8. The night is over just at scene 24 or with no steam, and no scene is told after that. It's won just if there's steam left after scene 24.
-- However the night ends, the last page shown is the account of it, unless the input couldn't be read.
+- However the night ends, the last page shown is the account of it, unless the input couldn't be read or the game was stopped, as by Ctrl-C.
 - Alertness starts at 12, and a scene that's heard moves it by that scene's gain, within 0 to 20. At 0 a stoker sleeps for three scenes, and wakes at 8. A twist wakes every sleeper, and nothing else cuts a nap short.
 - The formulas for a stoker's care, an answer's payoff and a scene's cost are those in NOTES.md. Counting the wait that goes into a payoff, and adding these up into a gain, are only tested.
 
 ## What's only tested
-- That what a stoker says was in the words that they heard. Remarks on drawn nights are checked against those words, and scenes that sound the same have to lead to the same remarks.
-- Reading your lines, and all the printed words: that the scenes, gauges, tale, chart and loose ends on the screen match what happened.
+- That what a stoker says was in the words that they heard. Remarks on drawn nights are checked against those words, and reminders or answers that sound the same have to lead to the same remarks.
+- That a stoker does take up each question that they hear, and is paid for its answer. The proofs say only when they can't be.
+- That a guess which was said aloud stands until its stoker gives another or gives up, and that every twist is shouted.
+- Reading your lines, and all the printed words: that the scenes, gauges, tale, chart, advice, words at dawn and loose ends on the screen match what happened.
 - That each suggested line is read as an event that answers its question, and is never the revenge that's excepted above. Every suggestion for every question is tried.
 - Each scene's gain, and patience, including that a second betrayal renews nobody's. Whole nights are compared, scene by scene, with a plain model of NOTES.md in src/model.tests.
 - Which answer a stoker guesses, and which reason a refusal gives when several are true. These have only examples.
