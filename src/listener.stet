@@ -263,6 +263,11 @@ pub fn Listener.listen(edit self, event: Event, raised: Question?, closed: [Ques
   @wonders.retain(wonder => not event.answers(wonder.question))
   @freshen(event)
   reactions.extend(@second_thoughts(event, was_followed))
+  prove every reaction in reactions {
+    reaction.is_grounded(@diary)
+      or (reaction is :missed_the_start(question) and event.answers(question))
+  }
+
   if @news_in(event, raised) is some(question) {
     @wonders.push(Wonder { question, first_heard: scene, fades_at: scene + @taste.stoker.patience })
     reactions.push(:wonders(question))
