@@ -184,3 +184,31 @@ test "refused lines between the scenes leave the night as it would have been" wi
   expect excuses.lines().size == 7
   expect noisy.replace(excuses, "") == plain
 }
+
+fn unwrapped(text: Str) -> Text { text.words().list().join(" ") }
+
+// The words of a scene, counting from 1, as they were told.
+fn telling(output: Str, scene: Int) -> Text { unwrapped(turn(output, scene).cut_text("\n\n").0) }
+
+test "Nell vows, loves and waits without leaving the lighthouse" with scenarios {
+  output = transcript("peril nell\nvow nell moss\nlove nell jude\nremind 3\nescape nell\nquit\n")
+  expect output.contains("scene 6 of 24")
+  for (scene, theme) in [(2, "vow"), (3, "love"), (4, "waiting")] {
+    words = telling(output, scene)
+    expect ["taproom", "dance", "gate", "gale"].filter(place => words.contains(place)) == []
+    expect words.contains(theme)
+
+    // She's safe by the time that the finished tale is printed.
+    expect unwrapped(output).contains(" {scene}. {words} {scene + 1}. ")
+  }
+}
+
+test "Rook is suspected and loved without leaving his cell" with scenarios {
+  output =
+    transcript("theft vera\narrest rook vera\ntheft jude\nstall\nclue rook\nlove nell rook\n")
+  clue = telling(output, 5)
+  love = telling(output, 6)
+  expect clue.contains("Rook") and not clue.contains("bed")
+  expect love.contains("Nell") and love.contains("Rook") and not love.contains("dance")
+  expect ["cell", "hang"].filter(danger => (clue + love).contains(danger)) == []
+}
