@@ -4,7 +4,6 @@
 - Rule 9 says that a stoker who sleeps through an answer goes on wondering. Should that outlast a later event that would have answered the question too, such as hearing the beloved marry someone else? Today they drop the question then, silently and unpaid, since going on would be absurd.
 - Should Ctrl-C, or input that fails partway through a night, still print the tale and the account? Today the game just stops, and only `quit` or the end of the input prints them.
 - Should the game suggest only lines that can be told right now? Today it suggests `rescue A B` for a vow even while B is safe, and `arrest WHO A` even when every suspect is dead, and then refuses them at no cost.
-- Should someone in danger be able to vow, fall in love, spurn or forgive? Today they can, and the words don't allow for it, so Jude may walk to Vera's gate while he's trapped in the mine.
 
 ## Rules that must always hold
 1. A question closes only when an event really answers it.
@@ -17,6 +16,7 @@
 8. A line that the game suggests for an open question is never refused because something was asked already.
 9. A stoker who sleeps through an answer never learns it. They go on wondering and guessing, and a later event can't pay them for it.
 10. The night ends when the steam runs out. The tale, the account and the loose ends are still printed, as they are if I quit.
+11. Nobody in danger turns up somewhere else, during the night or in the finished tale, where each scene reads as it did when I told it.
 
 ## Other rules
 - A night has 24 scenes. Steam starts at its maximum of 8, and changes each scene by the number of stokers awake, less three. At 0 the night is lost, even in the last scene.
@@ -25,7 +25,8 @@
 - That second betrayal raises nothing. An open grudge keeps its number and each stoker's patience, and an answered one stays answered. A stoker who slept through the first betrayal learns of the grudge only from a reminder.
 - Each betrayal that a stoker hears counts toward their guesses, the second as much as the first.
 - A death answers no to every vow, courtship and grudge that the dead one is part of, but solves no mystery. The dead can't act or be found guilty, so a mystery can outlive all its suspects.
-- Only someone in danger can die. They can't rescue, betray, marry, take revenge, be unmasked or meet a second danger until theirs is settled.
+- Only someone in danger can die. They can't rescue, betray, marry, take revenge, be unmasked or meet a second danger until theirs is settled. They can still vow, love, spurn and forgive.
+- A scene about someone who's in danger as it begins has words that suit any danger, unless it settles that danger or reminds us of it. They don't put that person anywhere, have them do what a trapped person couldn't, or mention the danger. A theft, its reminder and its arrest name the victim only as an owner, so they have their usual words.
 - Nobody marries twice, or marries after one of the two has spurned the other.
 - Alertness runs from 0 to 20, and starts at 12. A scene costs 3, then 4 from scene 9, and 5 from scene 17.
 - Each scene, a stoker gains their care for the best question that they follow: 1, plus 2 if it's about their favorite, plus 1 if it's their kind of story.

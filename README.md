@@ -51,6 +51,7 @@ The proofs are about events and numbers, and stop where those are turned into wo
 - That a stoker does take up each question that they hear, and is paid for its answer. The proofs say only when they can't be.
 - That a guess which was said aloud stands until its stoker gives another or gives up, and that every twist is shouted.
 - Reading your lines, and all the printed words: that the scenes, gauges, tale, chart, advice, words at dawn and loose ends on the screen match what happened.
+- That no scene moves someone who's in danger, or tells of their danger in passing. Each wording is checked against a list of places, deeds and dangers.
 - That each suggested line is read as an event that answers its question, and is never the revenge that's excepted above. Every suggestion for every question is tried.
 - Each scene's gain, and patience, including that a second betrayal renews nobody's. Whole nights are compared, scene by scene, with a plain model of NOTES.md in src/model.tests.
 - Which answer a stoker guesses, and which reason a refusal gives when several are true. These have only examples.

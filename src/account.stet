@@ -45,7 +45,7 @@ fn add_ending(edit page: Page, night: Night) {
 fn add_tale(edit page: Page, tale: Tale) {
   page.heading("Your tale")
   for scene, event in tale.events {
-    text = prose.narrate(event, tale.closed_in(scene), scene)
+    text = prose.narrate(event, tale.closed_in(scene), tale.trapped_in(scene), scene)
     page.paragraph(text, lead: "{scene + 1}. ".pad_start(4))
   }
 }

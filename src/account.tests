@@ -100,7 +100,7 @@ test "the account matches what was seen during the night" (teller: Teller, seed:
     }
 
     closed = night.tell(event)
-    told.add(" {scene + 1}. {prose.narrate(event, closed, scene)}")
+    told.add(" {scene + 1}. {prose.narrate(event, closed, night.tale.trapped_in(scene), scene)}")
     open.retain(question => not closed.has(question))
     if event.poses() is some(question) and not asked.has(question) {
       asked.add(question)

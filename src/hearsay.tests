@@ -13,14 +13,17 @@ const tellings: List<(Text, List<Text>)> = [
   ("hanging", ["sentenced to hang", "gallows", "hangman"]),
   ("arrest", ["constables", "was seized"]),
   ("vow", ["vow", "no harm", "shilling", "had kept"]),
-  ("love for", ["fish market", "letters", "One dance", "a ring", "'s ring", "Never"]),
+  (
+    "love for",
+    ["fish market", "letters", "One dance", "in love", "was love", "a ring", "'s ring", "Never"],
+  ),
   ("courting", ["married", "no wedding", "'s ring", "Never"]),
-  ("falling for", ["fish market", "letters", "One dance"]),
-  ("selling", ["guineas", "forged", "in court"]),
-  ("revenge on", ["guineas", "forged", "in court", "knife", "lured"]),
+  ("falling for", ["fish market", "letters", "One dance", "find it out", "was love"]),
+  ("selling", ["guineas", "forged", "in court", "to a lie"]),
+  ("revenge on", ["guineas", "forged", "in court", "to a lie", "knife", "about revenge", "lured"]),
   ("saving", ["with a rope", "fish cart", "broke down"]),
   ("death", ["perished", "They hanged", "blast"]),
-  ("clue against", ["slept in", "glove", "red mud", "changed the subject"]),
+  ("clue against", ["slept in", "glove", "red mud", "changed the subject", "button", "initials"]),
 ]
 
 fn people_in(words: Str) -> List<Character> {
@@ -49,7 +52,8 @@ type Hearing { night: Night, heard: List<List<Text>> = [[], [], [], []] }
 fn Hearing.tell(edit self, event: Event) -> List<Text> {
   was_awake = @night.listeners.map(listener => listener.is_awake())
   scene = @night.tale.events.size
-  words = prose.narrate(event, @night.tell(event), scene)
+  closed = @night.tell(event)
+  words = prose.narrate(event, closed, @night.tale.trapped_in(scene), scene)
   remarks = talk.remarks(@night.listeners)
   for at, listener in @night.listeners {
     if was_awake[at] { @heard[at].push(words) }

@@ -2,11 +2,13 @@
 import ./cast { Character }
 import ./plot { Answer, Danger, Event, Question }
 
-// `closed` has the questions that the event answered, which color how it's told. `scene` picks
-// among wordings, so that a scene reads the same at dawn as when it was told.
-pub fn narrate(event: Event, closed: [Question], scene: Int) -> Text {
+// How the event is told depends on the questions that it `closed`, and on who was `trapped` in a
+// danger as it began. `scene` picks among wordings, so that a scene reads the same at dawn as when
+// it was told.
+pub fn narrate(event: Event, closed: [Question], trapped: [Character], scene: Int) -> Text {
+  words = deed_of_trapped(event, trapped, scene) else deed(event, danger_in(closed), scene)
   echoes = closed.filter_map(question => echo(event, question))
-  ([deed(event, danger_in(closed), scene)] + echoes).join(" ")
+  ([words] + echoes).join(" ")
 }
 
 pub fn ask(question: Question) -> Text {
@@ -158,6 +160,66 @@ fn deed(event: Event, danger: Danger?, scene: Int) -> Text {
       "The town hall, it should be said, had fourteen windows, each with its own history.",
       "The tide came in. Some time later, it went out.",
     ])
+  }
+}
+
+// Words that suit any danger, or none if the usual ones will do. They put nobody anywhere, and ask
+// nothing of the trapped but to think and feel. Nor do they tell of the danger, which a stoker may
+// have slept through.
+fn deed_of_trapped(event: Event, trapped: [Character], scene: Int) -> Text? {
+  if event is :remind(question) {
+    is_concerned = trapped.any(who => question.is_about(who))
+    return if is_concerned { reminder_of_trapped(question) } else { none }
+  }
+
+  is_either_trapped = event.pair() is some((a, b)) and (trapped.has(a) or trapped.has(b))
+  match event {
+    :disguise(followed) if trapped.has(followed) => pick(scene, [
+      "A stranger in a heron mask was on {followed}'s trail, and would give no name.",
+      "Someone in a carnival mask had begun to follow {followed}'s affairs very closely.",
+    ])
+    :vow(maker, ward) if is_either_trapped => pick(scene, [
+      "A vow needs no witness. By all that was dear, {maker} vowed to save {ward}, whatever might come.",
+      "{maker} made a vow, and meant every word: no harm would take {ward} while {maker} had breath.",
+    ])
+    :love(suitor, beloved) if is_either_trapped => pick(scene, [
+      "Of all the moments to find it out, {suitor} was in love with {beloved}.",
+      "{suitor} thought of {beloved}'s laugh, and knew all at once that it was love.",
+    ])
+    :betray(traitor, wronged) if is_either_trapped => pick(scene, [
+      "For forty guineas, {traitor} sold every secret {wronged} had.",
+      "{traitor} put {traitor.his} oath to a lie, and it cost {wronged} {wronged.his} good name.",
+    ])
+    :unmask(who, followed) if is_either_trapped =>
+      "At last the mask slipped. The stranger who had haunted {followed} was {who}!"
+    :spurn(beloved, suitor) if is_either_trapped => pick(scene, [
+      "{beloved} had an answer at last to {suitor}'s love, and it was \"Never.\"",
+      "{suitor} might hope till doomsday, but {beloved}'s mind was made up. Never.",
+    ])
+    :forgive(wronged, traitor) if is_either_trapped => pick(scene, [
+      "{wronged} found that the grudge had worn right through, and forgave {traitor}.",
+      "In {wronged.his} heart, where it counted, {wronged} forgave {traitor} everything.",
+    ])
+    :clue(suspect) if trapped.has(suspect) => pick(scene, [
+      "A button was found where no button should be. It had once been {suspect}'s.",
+      "A stray handkerchief raised some eyebrows. It bore {suspect}'s initials.",
+    ])
+
+    // A theft or an arrest names its victim only as an owner. Any other event takes people who are
+    // free, or settles the danger.
+    else => none
+  }
+}
+
+fn reminder_of_trapped(question: Question) -> Text? {
+  match question {
+    :stranger(followed) => "The masked stranger was seen again, still asking after {followed}."
+    :loyalty(maker, ward) =>
+      "{maker} had not forgotten the vow to save {ward}. It seemed heavier now."
+    :courtship(suitor, beloved) =>
+      "{suitor} was still in love with {beloved}, and still waiting for a yes or a no."
+    :grudge(wronged, traitor) => "{wronged} thought about {traitor}, and then about revenge."
+    :thief(_) | :survival(_, _) => none
   }
 }
 

@@ -97,7 +97,7 @@ pub fn scene(night: Night, closed: [Question]) -> Page {
   raised = tale.raised_in(scene)
   var page = Page.new()
   page.line()
-  page.paragraph(prose.narrate(event, closed, scene), lead: "    ")
+  page.paragraph(prose.narrate(event, closed, tale.trapped_in(scene), scene), lead: "    ")
   remarks = talk.remarks(night.listeners)
   if not remarks.is_empty() { page.line() }
   for remark in remarks { page.paragraph(remark, lead: "- ") }

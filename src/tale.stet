@@ -141,6 +141,17 @@ pub fn Tale.closed_in(self, scene: Int) -> List<Question> {
   earlier.loose_ends().filter(question => @events[scene].answers(question))
 }
 
+// Those who were in danger as this scene began.
+pub fn Tale.trapped_in(self, scene: Int) -> List<Character> {
+  require 0 <= scene < @events.size
+  claim every who: Character {
+    result.has(who) == continuity.is_in_danger(@events[..scene], who)
+  }
+
+  earlier = Tale { events: @events[..scene] }
+  Character.all.filter(who => earlier.is_in_danger(who))
+}
+
 // Adds the event, and returns the questions that it closed.
 pub fn Tale.tell(edit self, event: Event) -> List<Question> {
   claim fails == ((old self).refusal(event) is not none)

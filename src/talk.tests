@@ -185,7 +185,8 @@ test "scenes that sound the same leave a stoker with the same things to say" {
   var sayings = Map<Text, List<Text>>()
   for (event, closed) in scenes {
     said = sayings_after(event, closed)
-    expect sayings.get_or_insert(prose.narrate(event, closed, 0), said) == said
+    expect sayings.get_or_insert(prose.narrate(event, closed, [], 0), said) == said
+    expect sayings.get_or_insert(prose.narrate(event, closed, Character.all, 0), said) == said
   }
 }
 

@@ -17,8 +17,12 @@ const deeds = "boots broke came dance dropped gave heard knife lay letters looke
 const dangers = "blaze cave cell danger fire fuse gale gallows hang hanging hangman mine noose "
   + "peril powder prison quicksand rail rope sands smoke tide tower trap trapped"
 
-fn is_unsuitable(word: Str) -> Bool {
-  [places, deeds, dangers].any(list => list.words().has(word.lower_ascii()))
+fn unsuitable_in(sentence: Str) -> List<Text> {
+  plain = sentence.replace("went unsettled", "").lower_ascii()  // It's said of a score.
+  words = plain.split_in(ascii_set(" ,:'\""))
+  words
+    .filter(word => [places, deeds, dangers].any(list => list.words().has(word)))
+    .map(word => Text(word))
 }
 
 // Someone's belongings can be anywhere, so naming them as an owner doesn't count.
@@ -41,7 +45,7 @@ fn Reading.tell(edit self, event: Event) {
   stuck = @trapped.filter(who => not (event is :remind(:survival(one, _)) and one == who))
   if event is :peril(who) | :arrest(who, _) | :revenge(_, who) { @trapped.push(who) }
 
-  usual = prose.narrate(event, closed, scene)
+  usual = prose.narrate(event, closed, [], scene)
   expect Character.all.all(who => words.contains(who.title) or not names(usual, who))
   if not stuck.any(who => names(usual, who)) {
     expect words == usual
@@ -49,12 +53,12 @@ fn Reading.tell(edit self, event: Event) {
   }
 
   // The usual words for a deed are written for the free, so none of them may be about the trapped.
-  deed = prose.narrate(event, closed.filter(question => question.genre() == :danger), scene)
+  deed = prose.narrate(event, closed.filter(question => question.genre() == :danger), [], scene)
   for sentence in words.split_in(ascii_set(".!")) {
     if deed.contains(sentence.trim()) {
       expect not stuck.any(who => names(sentence, who))
     } else {
-      expect sentence.split_in(ascii_set(" ,:'\"")).filter(word => is_unsuitable(word)) == []
+      expect unsuitable_in(sentence) == []
     }
   }
 }
