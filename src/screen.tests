@@ -69,6 +69,71 @@ test "a number or a suggested line on the screen can be typed back in" (seed: u1
   }
 }
 
+// The refusal that the line gets, or none if it's accepted.
+fn reply_to(tale: Tale, line: Str) -> Text? {
+  :tell(event) = command.parse(line, tale.questions()) else panic("it's read as an event")
+  var next = copy tale
+  _ = next.tell(event) catch e { return refusal(e) }
+  none
+}
+
+// Types each line that's suggested under the heading, as a player would.
+fn try_suggestions(tale: Tale, question: Question, page: Page, heading: Str) {
+  below = page.text().cut_text("{heading}\n").1.map(rest => Text(rest)) else panic("it's shown")
+  var rows = below.cut_text("\n  Dolly").0.lines(), offered = List<Str>(), withheld = List<Str>()
+  if rows[0].strip_prefix("  To answer: ") is some(lines) {
+    offered = lines.split_text(" | ")
+    _ = rows.remove(0)
+  }
+
+  for line in offered {
+    expect Character.all.any(who => reply_to(tale, line.replace("WHO", who.name)) is none)
+  }
+
+  for row in rows {
+    (line, reason) =
+      (row.strip_prefix("  Not now: ") else panic("nothing else is here")).cut_text(" (")
+    withheld.push(line)
+    if not line.contains("WHO") {
+      expect reason == "{reply_to(tale, line) else panic("it's refused")})"
+      continue
+    }
+
+    expect reason == "Everyone who could be WHO is dead or in danger.)"
+    for who in Character.all {
+      reply = reply_to(tale, line.replace("WHO", who.name)) else panic("it's refused")
+      expect question.is_about(who)
+        or reply == "{who} is dead."
+        or reply.starts_with("{who} is in danger.")
+    }
+  }
+
+  // Each way to answer is shown once, in the usual order.
+  ways = command.ways_to_answer(question)
+  expect offered.join("|") == ways.filter(line => not withheld.has(line)).join("|")
+  expect withheld.join("|") == ways.filter(line => not offered.has(line)).join("|")
+}
+
+test "a line that's offered is accepted, and any other is refused for the reason shown" (
+  seed: u16,
+) {
+  for teller in [Teller.hoarder, :rambler, :dabbler] {
+    var night = Night.new(seed)
+    for at, event in play(teller, seed).tale.events {
+      closed = night.tell(event)
+      tale = night.tale
+      if tale.raised_in(at) is some(question) {
+        try_suggestions(tale, question, scene(night, closed), "Raised {numbered(tale, question)}")
+      }
+
+      listed = questions(night)
+      for question in tale.loose_ends() {
+        try_suggestions(tale, question, listed, numbered(tale, question))
+      }
+    }
+  }
+}
+
 test "the gauges say when a stoker is hooked on a question that's closed" (seed: u16) {
   var night = Night.new(seed)
   for event in play(:dabbler, seed).tale.events {
