@@ -3,7 +3,7 @@
 ## Open questions about the spec
 - Rule 9 says that a stoker who sleeps through an answer goes on wondering. Should that outlast a later event that would have answered the question too, such as hearing the beloved marry someone else? Today they drop the question then, silently and unpaid, since going on would be absurd.
 - Should Ctrl-C, or input that fails partway through a night, still print the tale and the account? Today the game just stops, and only `quit` or the end of the input prints them.
-- Should the game suggest only lines that can be told right now? Today it suggests `rescue A B` for a vow even while B is safe, and `arrest WHO A` even when every suspect is dead, and then refuses them at no cost.
+- Should a question that's raised in the scene that ends the night still show how to answer it? Today it does, as if there were one more turn, though no more lines are read.
 
 ## Rules that must always hold
 1. A question closes only when an event really answers it.
@@ -17,6 +17,7 @@
 9. A stoker who sleeps through an answer never learns it. They go on wondering and guessing, and a later event can't pay them for it.
 10. The night ends when the steam runs out. The tale, the account and the loose ends are still printed, as they are if I quit.
 11. Nobody in danger turns up somewhere else, during the night or in the finished tale, where each scene reads as it did when I told it.
+12. A line under "To answer:" is accepted if I type it next, with some name for WHO. A line under "Not now:" is refused.
 
 ## Other rules
 - A night has 24 scenes. Steam starts at its maximum of 8, and changes each scene by the number of stokers awake, less three. At 0 the night is lost, even in the last scene.
@@ -28,6 +29,7 @@
 - Only someone in danger can die. They can't rescue, betray, marry, take revenge, be unmasked or meet a second danger until theirs is settled. They can still vow, love, spurn and forgive.
 - A scene about someone who's in danger as it begins has words that suit any danger, unless it settles that danger or reminds us of it. They don't put that person anywhere, have them do what a trapped person couldn't, or mention the danger. A theft, its reminder and its arrest name the victim only as an owner, so they have their usual words.
 - Nobody marries twice, or marries after one of the two has spurned the other.
+- Under a newly raised question, and in `questions`, "To answer:" lists the usual answers that can be told at that moment, and is left out if there are none. Each of the others follows as "Not now: LINE (REASON)", with the refusal that it would get. For a line with WHO, that's "Everyone who could be WHO is dead or in danger."
 - Alertness runs from 0 to 20, and starts at 12. A scene costs 3, then 4 from scene 9, and 5 from scene 17.
 - Each scene, a stoker gains their care for the best question that they follow: 1, plus 2 if it's about their favorite, plus 1 if it's their kind of story.
 - An answer pays that care, plus 1 for each two scenes waited (at most 3), plus 2 for a twist. It pays nothing in the very next scene, after the stoker has given up, or if they never heard the question.

@@ -6,7 +6,7 @@ A storytelling game for the terminal. Tell a serial of 24 scenes to four stokers
     tmp/main             # a random night
     tmp/main --seed 1    # the same stokers' favorites each time
 
-In the game, `help` lists the events, `questions` shows each stoker's guess and patience, `cast` lists the people, and `quit` ends the night. Here's a red herring:
+In the game, `help` lists the events, `questions` shows which answers can be told now and each stoker's guess and patience, `cast` lists the people, and `quit` ends the night. Here's a red herring:
 
     printf 'theft vera\nclue rook\narrest moss vera\n' | tmp/main --seed 1
 
@@ -53,6 +53,7 @@ The proofs are about events and numbers, and stop where those are turned into wo
 - Reading your lines, and all the printed words: that the scenes, gauges, tale, chart, advice, words at dawn and loose ends on the screen match what happened.
 - That no scene moves someone who's in danger, or tells of their danger in passing. Each wording is checked against a list of places, deeds and dangers.
 - That each suggested line is read as an event that answers its question, and is never the revenge that's excepted above. Every suggestion for every question is tried.
+- That a line under "To answer:" is accepted, and one under "Not now:" is refused for the reason shown. On drawn nights, each one is typed in.
 - Each scene's gain, and patience, including that a second betrayal renews nobody's. Whole nights are compared, scene by scene, with a plain model of NOTES.md in src/model.tests.
 - Which answer a stoker guesses, and which reason a refusal gives when several are true. These have only examples.
 - The exit codes.

@@ -90,3 +90,10 @@ pub fn ways_to_answer(question: Question) -> List<Text> {
     :grudge(a, b) => ["revenge {a.name} {b.name}", "forgive {a.name} {b.name}"]
   }
 }
+
+// Reads one of the ways to answer, once any WHO in it has been given a name.
+pub fn event_of(way: Str) -> Event {
+  command = parse(way, []) catch _ { panic("a way to answer has no mistake") }
+  :tell(event) = command else panic("a way to answer is an event")
+  event
+}

@@ -70,7 +70,9 @@ const traitors_vow = "betray nell jude\nvow nell jude\n"
 
 test "a traitor can break a vow, as the game suggests" with scenarios {
   output = transcript(traitors_vow + "betray nell jude\nquestions\nquit\n")
-  expect output.contains("  To answer: rescue nell jude | betray nell jude\n")
+  expect output.contains(
+    "  To answer: betray nell jude\n  Not now: rescue nell jude (Jude isn't in any danger.)\n"
+  )
   expect turn(output, 3).ends_with("\n\nAnswered #2 Will Nell keep her vow to save Jude? No.\n")
   expect turn(output, 4) == """
     #1 Will Jude take revenge on Nell?

@@ -69,7 +69,7 @@ pub fn questions(night: Night) -> Page {
   if night.tale.loose_ends().is_empty() { page.line("No question is open.") }
   for question in night.tale.loose_ends() {
     page.line(numbered(night.tale, question))
-    page.line("  To answer: {ways(question)}")
+    add_ways(edit page, night.tale, question)
     for listener in night.listeners {
       page.line("  {listener.taste.stoker.title.pad_end(6)}{standing(listener, question)}")
     }
@@ -110,7 +110,7 @@ pub fn scene(night: Night, closed: [Question]) -> Page {
 
   if raised is some(question) {
     page.line("Raised {numbered(tale, question)}")
-    page.line("  To answer: {ways(question)}")
+    add_ways(edit page, tale, question)
   }
 
   page
@@ -188,6 +188,22 @@ fn number(tale: Tale, question: Question) -> Int {
   1 + (tale.questions().find(question) else panic("the question was raised"))
 }
 
-fn ways(question: Question) -> Text { command.ways_to_answer(question).join(" | ") }
+// The lines that would answer an open question now, and why each of the others has to wait.
+fn add_ways(edit page: Page, tale: Tale, question: Question) {
+  lines = command.ways_to_answer(question)
+  ready = lines.filter(line => obstacle(tale, line) is none)
+  if not ready.is_empty() { page.line("  To answer: {ready.join(" | ")}") }
+  for line in lines {
+    if obstacle(tale, line) is some(reason) { page.line("  Not now: {line} ({reason})") }
+  }
+}
+
+// Why a suggested line would be refused, or none if it can be told.
+fn obstacle(tale: Tale, line: Str) -> Text? {
+  if not line.contains("WHO") { return refusal(try tale.refusal(command.event_of(line))) }
+  events = Character.all.map(who => command.event_of(line.replace("WHO", who.name)))
+  if events.any(event => tale.refusal(event) is none) { return none }
+  "Everyone who could be WHO is dead or in danger."
+}
 
 expect [0, 5, 6, 24].map(scene => clock(scene)) == ["10:00 pm", "11:40 pm", "12:00 am", "6:00 am"]

@@ -49,22 +49,14 @@ test "the screen reports just what each scene answered, raised and left open" (s
   }
 }
 
-test "a number or a suggested line on the screen can be typed back in" (seed: u16) {
+test "a number on the screen can be typed back in" (seed: u16) {
   var night = Night.new(seed)
   for event in play(:dabbler, seed).tale.events {
     _ = night.tell(event)
     asked = night.tale.questions()
     labels = starting_with(questions(night), ["#"])
-    suggestions = starting_with(questions(night), ["  To answer: "])
     for at, question in night.tale.loose_ends() {
       expect command.parse("remind {labels[at].cut(' ').0[1..]}", asked) == :tell(:remind(question))
-      for line in suggestions[at].trim_prefix("To answer: ").split('|') {
-        for who in Character.all {
-          expect command.parse(line.replace("WHO", who.name), asked) is :tell(answer)
-            and answer.answers(question)
-            and night.tale.refusal(answer) is not some(:already_asked(_))
-        }
-      }
     }
   }
 }
@@ -105,6 +97,14 @@ fn try_suggestions(tale: Tale, question: Question, page: Page, heading: Str) {
       expect question.is_about(who)
         or reply == "{who} is dead."
         or reply.starts_with("{who} is in danger.")
+    }
+  }
+
+  for line in offered + withheld {
+    for who in Character.all {
+      expect command.parse(line.replace("WHO", who.name), tale.questions()) is :tell(answer)
+        and answer.answers(question)
+        and tale.refusal(answer) is not some(:already_asked(_))
     }
   }
 
