@@ -41,5 +41,7 @@
 - A stoker says no more of the tale than was in the words that they heard. A reminder doesn't name the avenger behind a trap or the theft behind a hanging, so neither does a stoker who heard only that. One who slept through a courtship doesn't say who the suitor was.
 - A clue counts only in the mysteries that the stoker had already heard of.
 - The words at dawn go by how many times anyone nodded off, even in the last scene: never, once or twice, or more.
+- The account says why a stoker nodded off. If they gave up on a question in that scene, they were "tired of waiting on" it, or on the first that they took up if there were several. Otherwise they were "lost among too many questions" if they were following more than four, then "with nothing happening" for scenery or a scene with nothing to wait for, and else "too long without a satisfying answer".
+- A stoker leans in at a scene that gains them 3 or more. The answer that paid them most says why, and in a tie it's the one to the oldest question: "thoroughly misled" for a twist, "proud to have seen it coming" for a right guess, and else "taken by surprise".
 - The account's advice names the fault that the crew met most often. A stoker's complaint counts only if the tale bears it out, so giving up on a question whose answer they slept through doesn't.
 - The exit code is 0 however the night ends, 1 if the input can't be read, 2 for a bad option, and 101 if the output can't be written.

@@ -55,6 +55,7 @@ The proofs are about events and numbers, and stop where those are turned into wo
 - That each suggested line is read as an event that answers its question, and is never the revenge that's excepted above. Every suggestion for every question is tried.
 - That a line under "To answer:" is accepted, and one under "Not now:" is refused for the reason shown. On drawn nights, each one is typed in.
 - Each scene's gain, and patience, including that a second betrayal renews nobody's. Whole nights are compared, scene by scene, with a plain model of NOTES.md in src/model.tests.
+- Why the account says that a stoker leaned in or nodded off. The same model gives each reason.
 - Which answer a stoker guesses, and which reason a refusal gives when several are true. These have only examples.
 - The exit codes.
 - The balance. Scripted tellers who drone, never answer or answer at once lose, and those who weave three questions win.

@@ -32,6 +32,43 @@ test "the account says where a stoker nodded off, and why" {
   expect text.contains("For next time: There were scenes with nothing to wait for.")
 }
 
+// The account's lines about one stoker, unwrapped.
+fn story_of(stoker: Str, events: [Event]) -> Text {
+  text = account_of(events)
+  story = text.cut_text("\n{stoker}, who cared about").1 else panic("each stoker has a story")
+  unwrapped(story.cut_text("\n\n").0)
+}
+
+test "a stoker who nods off on giving up a question was tired of waiting on it" {
+  events: List<Event> = [
+    :theft(:jude),
+    :vow(:jude, :rook),
+    :disguise(:moss),
+    :theft(:vera),
+    :betray(:rook, :jude),
+  ]
+  expect story_of("Finn", events)
+    .ends_with(" 5. Nodded off during Rook selling Jude out, tired of waiting on Jude's fiddle.")
+}
+
+test "a stoker who nods off while following five questions was lost among them" {
+  events: List<Event> = [
+    :love(:moss, :jude),
+    :love(:vera, :jude),
+    :peril(:moss),
+    :peril(:nell),
+    :betray(:jude, :nell),
+  ]
+  expect story_of("Kwame", events)
+    .ends_with(" 5. Nodded off during Jude selling Nell out, lost among too many questions.")
+}
+
+test "the answer that paid most says why a stoker leaned in" {
+  // Olaf is paid 5 for the grudge, which he guessed wrong, and 4 for the tower, which he got right.
+  events: List<Event> = [:betray(:vera, :jude), :peril(:vera), :betray(:moss, :nell), :death(:vera)]
+  expect story_of("Olaf", events).ends_with(" 4. Leaned in at Vera's death, taken by surprise.")
+}
+
 fn advice_in(text: Str) -> Text {
   unwrapped(text.cut_text("\n== Loose ends").0.cut_text("For next time: ").1 else "")
 }

@@ -1,14 +1,19 @@
-// A plain model of the numbers in NOTES.md. It borrows only what an event means, which plot's
-// claims cover, and the guesses. Keep its numbers written out, and apart from the game's.
+// A plain model of the numbers in NOTES.md, and of the reasons that the account gives. It borrows
+// only what an event means, which plot's claims cover, the guesses, and the names for events and
+// questions. Keep its numbers written out, and apart from the game's.
+import ./account
 import ./crew { Taste }
 import ./guess
 import ./night { Night }
 import ./plot { Event, Genre, Question }
+import ./prose
 import ./screen
 import ./tellers { Teller, play }
 
 // A question on a stoker's mind. They've given up once its patience is 0.
 data Thread { question: Question, patience: Int, waited: Int = 0, was_recalled: Bool = false }
+
+data Pay { question: Question, amount: Int, feeling: Text }
 
 data Mind {
   taste: Taste,
@@ -16,6 +21,7 @@ data Mind {
   nap: Int = 0,
   heard: List<Event> = [],
   threads: List<Thread> = [],
+  story: Text = "",  // What the account should say of where they leaned in or nodded off.
 }
 
 data Model {
@@ -51,23 +57,34 @@ fn Mind.hear(
 ) -> (Int, Bool) {
   var gain = if scene >= 17 { -5 } else if scene >= 9 { -4 } else { -3 }
   var is_twist = false, got_answer = false, kept = List<Thread>()
+  var pays = List<Pay>(), given_up = List<Question>()
   for thread in @threads {
     question = thread.question
     waited = thread.waited + 1
     if closed.has(question) {
       got_answer = true
       if waited == 1 or thread.patience == 0 { continue }
-      gain += @care(question) + min(waited / 2, 3)
-      if guess.guess(@taste, @heard, question) is some(made)
-          and made.because is not none
-          and made.answer != event.answer_to(question) {
-        gain += 2
-        is_twist = true
+      var amount = @care(question) + min(waited / 2, 3), feeling = "taken by surprise"
+      if guess.guess(@taste, @heard, question) is some(made) {
+        if made.answer == event.answer_to(question) {
+          feeling = "proud to have seen it coming"
+        } else if made.because is not none {
+          amount += 2
+          feeling = "thoroughly misled"
+          is_twist = true
+        }
       }
+
+      gain += amount
+      pays.push(Pay { question, amount, feeling })
     } else if event.recalls(question) and not thread.was_recalled {
       kept.push(Thread { question, patience: @nature().0, waited, was_recalled: true })
     } else if not event.answers(question) {
-      if thread.patience == 1 { gain -= 2 }
+      if thread.patience == 1 {
+        gain -= 2
+        given_up.push(question)
+      }
+
       kept.push(Thread { ..thread, patience: max(thread.patience - 1, 0), waited })
     }
   }
@@ -80,13 +97,37 @@ fn Mind.hear(
   cares = kept.filter(thread => thread.patience > 0).map(thread => @care(thread.question))
   gain += cares.max() else 0
   if cares.size > 4 { gain -= 2 }
-  if event == :stall or (cares.is_empty() and not got_answer) { gain -= 1 }
+  is_dull = event == :stall or (cares.is_empty() and not got_answer)
+  if is_dull { gain -= 1 }
 
   @threads = kept
   @heard.push(event)
   @alertness = (@alertness + gain).clamp(0, 20)
-  if @alertness == 0 { @nap = 3 }
+  if @alertness == 0 {
+    @nap = 3
+    why = why_asleep(given_up, cares.size, is_dull)
+    @story.add(" {scene}. Nodded off during {prose.mention(event)}, {why}.")
+  } else if gain >= 3 {
+    @story.add(" {scene}. Leaned in at {prose.mention(event)}, {why_gripped(pays, closed)}.")
+  }
+
   (gain, is_twist)
+}
+
+fn why_asleep(given_up: [Question], followed: Int, is_dull: Bool) -> Text {
+  if given_up.first() is some(question) { return "tired of waiting on {prose.topic(question)}" }
+  if followed > 4 { return "lost among too many questions" }
+  if is_dull { "with nothing happening" } else { "too long without a satisfying answer" }
+}
+
+// `closed` has the oldest question first.
+fn why_gripped(pays: [Pay], closed: [Question]) -> Text {
+  best = pays.filter(pay => pays.all(other => other.amount <= pay.amount))
+  for question in closed {
+    if best.first_where(pay => pay.question == question) is some(pay) { return pay.feeling }
+  }
+
+  panic("only an answer makes a stoker lean in")
 }
 
 fn Mind.doze(edit self, is_twist: Bool) {
@@ -159,15 +200,25 @@ fn compare(seed: Int, events: [Event]) {
       }
     }
   }
+
+  text = account.account(night).text()
+  for mind in model.minds { expect story_in(text, mind.taste) == mind.story }
 }
 
-test "each scene moves the steam, alertness and patience as the notes say" (seed: u16) {
+// The lines under a stoker's tally in the account, unwrapped.
+fn story_in(account: Str, taste: Taste) -> Text {
+  section = account.cut_text("\n{taste.stoker}, who cared about").1 else panic("each has a section")
+  lines = section.cut_text("\n\n").0.cut('\n').1 else ""
+  lines.words().map(word => " {word}").join("")
+}
+
+test "the steam, alertness, patience and the account's reasons follow the notes" (seed: u16) {
   for teller in [Teller.droner, :hoarder, :blurter, :rambler, :weaver, :dabbler] {
     compare(seed, play(teller, seed).tale.events)
   }
 }
 
-test "so does a night that's told well enough to reach full alertness" {
+test "so do those of a night that's told well enough to reach full alertness" {
   night = play(:watchful, 1)
   expect night.listeners.any(listener => listener.alertness == 20)
   compare(1, night.tale.events)
