@@ -1,8 +1,6 @@
 # Notes
 
 ## Open questions about the spec
-- Rule 9 says that a stoker who sleeps through an answer goes on wondering. Should that outlast a later event that would have answered the question too, such as hearing the beloved marry someone else? Today they drop the question then, silently and unpaid, since going on would be absurd.
-- Should Ctrl-C, or input that fails partway through a night, still print the tale and the account? Today the game just stops, and only `quit` or the end of the input prints them.
 - Should a question that's raised in the scene that ends the night still show how to answer it? Today it does, as if there were one more turn, though no more lines are read.
 
 ## Rules that must always hold
@@ -14,7 +12,7 @@
 6. The finished tale is the one that I told, and the account shows who was really asleep for each scene.
 7. No question is raised twice in a night. "Will A marry B?" and "Will B marry A?" count as one question.
 8. A line that the game suggests for an open question is never refused because something was asked already.
-9. A stoker who sleeps through an answer never learns it. They go on wondering and guessing, and a later event can't pay them for it.
+9. A stoker who sleeps through an answer never learns it. They go on wondering and guessing, until they hear a later event that would have answered the question too. Then they drop it, unpaid.
 10. The night ends when the steam runs out. The tale, the account and the loose ends are still printed, as they are if I quit.
 11. Nobody in danger turns up somewhere else, during the night or in the finished tale, where each scene reads as it did when I told it.
 12. A line under "To answer:" is accepted if I type it next, with some name for WHO. A line under "Not now:" is refused.
@@ -44,4 +42,5 @@
 - The account says why a stoker nodded off. If they gave up on a question in that scene, they were "tired of waiting on" it, or on the first that they took up if there were several. Otherwise they were "lost among too many questions" if they were following more than four, then "with nothing happening" for scenery or a scene with nothing to wait for, and else "too long without a satisfying answer".
 - A stoker leans in at a scene that gains them 3 or more. The answer that paid them most says why, and in a tie it's the one to the oldest question: "thoroughly misled" for a twist, "proud to have seen it coming" for a right guess, and else "taken by surprise".
 - The account's advice names the fault that the crew met most often. A stoker's complaint counts only if the tale bears it out, so giving up on a question whose answer they slept through doesn't.
+- Ctrl-C, or input that fails, stops the game with no account, since `quit` is there for that.
 - The exit code is 0 however the night ends, 1 if the input can't be read, 2 for a bad option, and 101 if the output can't be written.

@@ -10,11 +10,12 @@ expect_text() {
 { head -c 10000000 /dev/zero | tr '\0' x; printf '\n\377\376\r\ntheft vera\r\n'; } | "$PROGRAM" > out
 expect_text "Raised #1 Who stole Vera's sapphire?"
 
-# Input that can't be read, which here is a folder, ends the game with 1.
+# Input that can't be read, which here is a folder, ends the game with 1 and no account.
 status=0
 "$PROGRAM" < . > out 2>&1 || status=$?
 [ "$status" -eq 1 ] || { echo "expected exit code 1, but got $status"; exit 1; }
 expect_text 'stokers: '
+if grep -qF 'Loose ends' out; then echo 'expected no account'; exit 1; fi
 
 # A whole night. The last line comes after dawn, and isn't read.
 "$PROGRAM" --seed 7 > out <<'NIGHT'
