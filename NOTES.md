@@ -1,7 +1,7 @@
 # Notes
 
 ## Open questions about the spec
-- Should a question that's raised in the scene that ends the night still show how to answer it? Today it does, as if there were one more turn, though no more lines are read.
+- What should happen if the manuscript is changed while a game has it open, by an editor or a second game? Today the game exits 1 at its next change, without making it, since saving would erase the other's work.
 
 ## Rules that must always hold
 1. A question closes only when an event really answers it.
@@ -14,8 +14,11 @@
 8. A line that the game suggests for an open question is never refused because something was asked already.
 9. A stoker who sleeps through an answer never learns it. They go on wondering and guessing, until they hear a later event that would have answered the question too. Then they drop it, unpaid.
 10. The night ends when the steam runs out. The tale, the account and the loose ends are still printed, as they are if I quit.
-11. Nobody in danger turns up somewhere else, during the night or in the finished tale, where each scene reads as it did when I told it.
-12. A line under "To answer:" is accepted if I type it next, with some name for WHO. A line under "Not now:" is refused.
+11. In the stock words, nobody in danger turns up somewhere else, during the night or in the finished tale. There each scene reads as it did when I told it, or as I last reworded it.
+12. A line under "To answer:" is accepted if I type it next, with some name for WHO. A line under "Not now:" is refused. Once the night is over, neither is shown, even in the scene that ends it.
+13. However I got there, by going back, rewording or reopening, the night is exactly that of the scenes that now stand, told straight through: tale, gauges, guesses, remarks, question numbers, account and loose ends.
+14. My words change nothing but how their own scene reads.
+15. However the game stops, the manuscript is whole, holds every change that I was shown, and can be opened again.
 
 ## Other rules
 - A night has 24 scenes. Steam starts at its maximum of 8, and changes each scene by the number of stokers awake, less three. At 0 the night is lost, even in the last scene.
@@ -25,7 +28,7 @@
 - Each betrayal that a stoker hears counts toward their guesses, the second as much as the first.
 - A death answers no to every vow, courtship and grudge that the dead one is part of, but solves no mystery. The dead can't act or be found guilty, so a mystery can outlive all its suspects.
 - Only someone in danger can die. They can't rescue, betray, marry, take revenge, be unmasked or meet a second danger until theirs is settled. They can still vow, love, spurn and forgive.
-- A scene about someone who's in danger as it begins has words that suit any danger, unless it settles that danger or reminds us of it. They don't put that person anywhere, have them do what a trapped person couldn't, or mention the danger. A theft, its reminder and its arrest name the victim only as an owner, so they have their usual words.
+- A scene about someone who's in danger as it begins has stock words that suit any danger, unless it settles that danger or reminds us of it. They don't put that person anywhere, have them do what a trapped person couldn't, or mention the danger. A theft, its reminder and its arrest name the victim only as an owner, so they have their usual words.
 - Nobody marries twice, or marries after one of the two has spurned the other.
 - Under a newly raised question, and in `questions`, "To answer:" lists the usual answers that can be told at that moment, and is left out if there are none. Each of the others follows as "Not now: LINE (REASON)", with the refusal that it would get. For a line with WHO, that's "Everyone who could be WHO is dead or in danger."
 - Alertness runs from 0 to 20, and starts at 12. A scene costs 3, then 4 from scene 9, and 5 from scene 17.
@@ -36,11 +39,30 @@
 - Giving up on a question costs 2, and so does following more than four. Scenery, or a scene with nothing to wait for, costs 1.
 - At 0 alertness a stoker sleeps through three scenes, and wakes at 8. A reminder tells them of a question that they slept through.
 - A stoker says aloud only the most pressing thing on their mind, and may keep a first guess to themselves. But they always say so when they change their guess at a question that they follow, and they guess again when one that they had given up on is renewed.
-- A stoker says no more of the tale than was in the words that they heard. A reminder doesn't name the avenger behind a trap or the theft behind a hanging, so neither does a stoker who heard only that. One who slept through a courtship doesn't say who the suitor was.
+- A stoker says no more of the tale than was in the stock words of the scenes that they heard. A reminder doesn't name the avenger behind a trap or the theft behind a hanging, so neither does a stoker who heard only that. One who slept through a courtship doesn't say who the suitor was.
 - A clue counts only in the mysteries that the stoker had already heard of.
 - The words at dawn go by how many times anyone nodded off, even in the last scene: never, once or twice, or more.
 - The account says why a stoker nodded off. If they gave up on a question in that scene, they were "tired of waiting on" it, or on the first that they took up if there were several. Otherwise they were "lost among too many questions" if they were following more than four, then "with nothing happening" for scenery or a scene with nothing to wait for, and else "too long without a satisfying answer".
 - A stoker leans in at a scene that gains them 3 or more. The answer that paid them most says why, and in a tie it's the one to the oldest question: "thoroughly misled" for a twist, "proud to have seen it coming" for a right guess, and else "taken by surprise".
 - The account's advice names the fault that the crew met most often. A stoker's complaint counts only if the tale bears it out, so giving up on a question whose answer they slept through doesn't.
 - Ctrl-C, or input that fails, stops the game with no account, since `quit` is there for that.
-- The exit code is 0 however the night ends, 1 if the input can't be read, 2 for a bad option, and 101 if the output can't be written.
+- The exit code is 0 however the night ends, and 101 if the output can't be written. It's 1 if the input can't be read, or the manuscript has a bad line or can't be read or written. It's 2 for a bad option, or a `--seed` that isn't the manuscript's night.
+
+### My own words
+- In `EVENT: WORDS`, WORDS is everything after the first colon, trimmed of any white space, with each run of spaces or tabs made one space. They replace all of the scene's stock sentences. Empty WORDS mean the stock ones.
+- WORDS take up to 1,000 characters, counted as Unicode code points once they've been tidied. They can't have a control character, a line or paragraph separator, a mark that changes the direction of text, or bytes that aren't UTF-8.
+- A line gets the first refusal that applies: it can't be read, the night is over, the event or the scene's number is refused, the words are.
+- Words are wrapped by their width on the screen. One that's wider than a row has a row to itself.
+
+### Revising
+- `reword N` with no WORDS gives the scene the stock words that it would have had when told.
+- `back` and `back N` print `Took back N: LINE` for each scene, oldest first and unwrapped, and then the gauges. LINE is as in the manuscript.
+- A `reword` or a `back` that's mistyped, as in `reword 1 Rain.` with no colon, is told how to type it, and changes nothing.
+
+### The manuscript
+- Its first line is `night N`. Then each scene has a line: the event in lower case with single spaces, and `: WORDS` if it has mine.
+- A FILE that's missing, or has only blank lines, starts a new night and is written at once. Opening any other doesn't rewrite it. Each change writes all of it afresh, so blank lines and my own spacing last only until then.
+- Lines are read as if typed, `night N` included. Blank lines, Windows line ends and a byte-order mark are allowed, and blank lines count toward a bad line's number.
+- The first bad line gets `stokers: FILE line N: REASON`. For an event, REASON is what typing it would get, or "The night is over." if it comes too late. Any other command is a bad line too. A bad line is reported before a `--seed` that differs.
+- A manuscript that I may not write is refused on opening. If a save fails later, the game stops without showing that change or the account.
+- A night that ends as I play prints its account and exits. One that's opened when it's over refuses every event until I go back, and prints its account on `quit` or the end of input.
