@@ -252,3 +252,9 @@ test "a line with WHO is offered just if some name would do" with scenarios {
     "#5 Will Jude survive the fallen mine?\n  To answer: rescue WHO jude | escape jude | death jude\n  Dolly"
   )
 }
+
+test "the scene that ends the night doesn't say how to answer its question" with scenarios {
+  output = transcript("stall\n".repeat(5) + "theft vera\n")
+  expect turn(output, 6).ends_with("\nRaised #1 Who stole Vera's sapphire?\n")
+  expect output.contains("== ADRIFT") and output.contains("At 12:00 am the needle touches zero")
+}

@@ -69,7 +69,7 @@ pub fn questions(night: Night) -> Page {
   if night.tale.loose_ends().is_empty() { page.line("No question is open.") }
   for question in night.tale.loose_ends() {
     page.line(numbered(night.tale, question))
-    add_ways(edit page, night.tale, question)
+    add_ways(edit page, night, question)
     for listener in night.listeners {
       page.line("  {listener.taste.stoker.title.pad_end(6)}{standing(listener, question)}")
     }
@@ -110,7 +110,7 @@ pub fn scene(night: Night, closed: [Question]) -> Page {
 
   if raised is some(question) {
     page.line("Raised {numbered(tale, question)}")
-    add_ways(edit page, tale, question)
+    add_ways(edit page, night, question)
   }
 
   page
@@ -189,7 +189,9 @@ fn number(tale: Tale, question: Question) -> Int {
 }
 
 // The lines that would answer an open question now, and why each of the others has to wait.
-fn add_ways(edit page: Page, tale: Tale, question: Question) {
+fn add_ways(edit page: Page, night: Night, question: Question) {
+  if night.is_over() { return }
+  tale = night.tale
   lines = command.ways_to_answer(question)
   ready = lines.filter(line => obstacle(tale, line) is none)
   if not ready.is_empty() { page.line("  To answer: {ready.join(" | ")}") }

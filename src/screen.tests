@@ -121,6 +121,14 @@ test "a line that's offered is accepted, and any other is refused for the reason
     var night = Night.new(seed)
     for at, event in play(teller, seed).tale.events {
       closed = night.tell(event)
+      if night.is_over() {
+        for page in [scene(night, closed), questions(night)] {
+          expect starting_with(page, ["  To answer:", "  Not now:"]) == []
+        }
+
+        continue
+      }
+
       tale = night.tale
       if tale.raised_in(at) is some(question) {
         try_suggestions(tale, question, scene(night, closed), "Raised {numbered(tale, question)}")
