@@ -13,7 +13,7 @@ pub fn account(night: Night) -> Page {
   var page = Page.new()
   add_ending(edit page, night)
   if not night.tale.events.is_empty() {
-    add_tale(edit page, night.tale)
+    add_tale(edit page, night)
     add_chart(edit page, night)
     for listener in night.listeners { add_listener(edit page, listener) }
     add_advice(edit page, night)
@@ -42,11 +42,10 @@ fn add_ending(edit page: Page, night: Night) {
   }
 }
 
-fn add_tale(edit page: Page, tale: Tale) {
+fn add_tale(edit page: Page, night: Night) {
   page.heading("Your tale")
-  for scene, event in tale.events {
-    text = prose.narrate(event, tale.closed_in(scene), tale.trapped_in(scene), scene)
-    page.paragraph(text, lead: "{scene + 1}. ".pad_start(4))
+  for scene in 0..night.tale.events.size {
+    page.paragraph(screen.wording(night, scene), lead: "{scene + 1}. ".pad_start(4))
   }
 }
 

@@ -1,8 +1,10 @@
 // Reads a line that the player typed.
+import system
 import ./cast { Character }
 import ./plot { Event, Question }
 
-pub type Command = tell(Event) | help | cast | questions | quit | blank
+// `words` are as they were typed, since the event's own refusals come before theirs.
+pub type Command = tell(Event, words: Text) | help | cast | questions | quit | blank
 
 pub table Verb | operands: Str | meaning: Str {
   theft        | "A"           | "A is robbed. By whom?"
@@ -28,20 +30,25 @@ pub table Verb | operands: Str | meaning: Str {
 pub type Mistake = unknown_verb | unknown_name | usage(Verb) | no_such_question
 
 // `questions` has all that were raised, in the order that gives them their numbers.
-pub fn parse(line: Str, questions: [Question]) -> Command {
-  lowered = line.lower_ascii()
-  words = lowered.words().list()
-  match words {
+pub fn parse(line: [u8], questions: [Question]) -> Command {
+  // A byte that isn't UTF-8 becomes an unprintable character, so words that have one are refused.
+  text = system.decode_file_name(line)
+  lowered = text.lower_ascii()
+  match lowered.words().list() {
     [] => :blank
     ["help" | "?", ..] => :help
     ["cast"] => :cast
     ["questions"] => :questions
     ["quit"] => :quit
-    [first, ..] => {
-      verb = Verb.from_name(first) else fail Mistake.unknown_verb
-      :tell(parse_event(verb, words[1..], questions))
-    }
+    else => parse_with_words(lowered.cut(':').0.words().list(), text.cut(':').1 else "", questions)
   }
+}
+
+// `head` is what comes before the first colon, and `words` is all that follows it.
+fn parse_with_words(head: [Str], words: Str, questions: [Question]) -> Command {
+  [first, ..] = head else fail Mistake.unknown_verb
+  verb = Verb.from_name(first) else fail Mistake.unknown_verb
+  :tell(parse_event(verb, head[1..], questions), words)
 }
 
 fn parse_event(verb: Verb, operands: [Str], questions: [Question]) -> Event {
@@ -94,6 +101,6 @@ pub fn ways_to_answer(question: Question) -> List<Text> {
 // Reads one of the ways to answer, once any WHO in it has been given a name.
 pub fn event_of(way: Str) -> Event {
   command = parse(way, []) catch _ { panic("a way to answer has no mistake") }
-  :tell(event) = command else panic("a way to answer is an event")
+  :tell(event, _) = command else panic("a way to answer is an event")
   event
 }

@@ -2,15 +2,22 @@ import ./samples { all_questions, random_tale }
 import ./tale { Tale }
 
 test "case and spacing don't matter" {
-  expect parse("  Rescue\tROOK  nell ", []) == :tell(:rescue(:rook, :nell))
+  expect parse("  Rescue\tROOK  nell ", []) == :tell(:rescue(:rook, :nell), "")
   expect parse(" ", []) == :blank
 }
 
 test "a reminder takes a question's number" {
   questions: List<Question> = [:thief(:vera), :stranger(:rook)]
-  expect parse("remind 2", questions) == :tell(:remind(:stranger(:rook)))
+  expect parse("remind 2", questions) == :tell(:remind(:stranger(:rook)), "")
   expect parse("remind {each(0, 3, Int.min_value())}", questions) fails :no_such_question
   expect parse("remind vera", questions) fails :usage(:remind)
+}
+
+test "the words are all that follows the first colon" {
+  expect parse("THEFT Vera : At 3:15, QUIT", []) == :tell(:theft(:vera), " At 3:15, QUIT")
+  expect parse("stall:", []) == :tell(:stall, "")
+  expect parse("vow vera: rook", []) fails :usage(:vow)
+  expect parse(each(": Rain.", ":", "quit: now", "cast:"), []) fails :unknown_verb
 }
 
 test "mistakes are told apart" {
@@ -21,14 +28,14 @@ test "mistakes are told apart" {
 
 test "each verb makes the event of its own name, with the names in order" (verb: Verb) {
   operands = verb.operands.replace("A", "vera").replace("B", "rook").replace("N", "1")
-  :tell(event) = parse("{verb.name} {operands}", [:thief(:jude)]) else panic("not an event")
+  :tell(event, "") = parse("{verb.name} {operands}", [:thief(:jude)]) else panic("not an event")
   expect "{event}".contains(verb.name)
   if verb.operands == "A B" { expect event.pair() == (:vera, :rook) }
 }
 
 test "every suggested line answers its question" (question: Question, who: Character) {
   for line in ways_to_answer(question) {
-    expect parse(line.replace("WHO", who.name), []) is :tell(event) and event.answers(question)
+    expect parse(line.replace("WHO", who.name), []) is :tell(event, "") and event.answers(question)
   }
 }
 
@@ -38,7 +45,7 @@ test "each suggested line of each question is an answer that can't be a repeat" 
     expect not ways_to_answer(question).is_empty()
     for line in ways_to_answer(question) {
       for who in Character.all {
-        expect parse(line.replace("WHO", who.name), []) is :tell(event)
+        expect parse(line.replace("WHO", who.name), []) is :tell(event, "")
           and event.answers(question)
           and not (question is :loyalty(_, _) and event is :revenge(_, _))
       }
@@ -52,13 +59,13 @@ test "a suggested line is never refused as asked already" (seed: u16) {
     _ = tale.tell(told)
     for line in tale.loose_ends().flat_map(question => ways_to_answer(question)) {
       for who in Character.all {
-        expect parse(line.replace("WHO", who.name), []) is :tell(event)
+        expect parse(line.replace("WHO", who.name), []) is :tell(event, "")
           and tale.refusal(event) is not some(:already_asked(_))
       }
     }
   }
 }
 
-test "any line is either read or a mistake" (line: Text, questions: List<Question>) {
+test "any line is either read or a mistake" (line: List<u8>, questions: List<Question>) {
   _ = parse(line, questions) catch _ {}
 }

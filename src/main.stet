@@ -7,6 +7,7 @@ import ./night { Night }
 import ./page { Page }
 import ./screen
 import ./tale { Refusal }
+import ./words { Unfit }
 
 // Tell a night-long serial to a boiler room crew. Type help once it has started.
 data Options {
@@ -18,18 +19,18 @@ Options is cli.Cli { seed as "--seed N" }
 fn show(page: Page) { Console.print(page.text()) }
 
 // Returns false if the player has quit.
-fn obey(edit night: Night, line: Str) -> Bool {
+fn obey(edit night: Night, line: [u8]) -> Bool {
   proved require not night.is_over()
 
   // Only a line that's read as an event and isn't refused changes the night.
   claim if fails or Night.tell never called { identical(night, old night) }
   claim Night.tell.calls.size <= 1
   claim if succeeds { result == not command.parse returned :quit }
-  claim before Night.tell(_, event) { last command.parse returned :tell(told) and told == event }
+  claim before Night.tell(_, event) { last command.parse returned :tell(told, _) and told == event }
 
   match command.parse(line, night.tale.questions()) {
-    :tell(event) => {
-      closed = night.tell(event)
+    :tell(event, typed) => {
+      closed = night.add_scene(event, typed)
       show(screen.scene(night, closed))
       if not night.is_over() { show(screen.status(night)) }
     }
@@ -52,10 +53,11 @@ fn play(edit night: Night) {
   var input = io.stdin()
   while not night.is_over() {
     line = input.read_line() else return
-    goes_on = obey(edit night, line.utf8_lossy()) catch e {
+    goes_on = obey(edit night, line) catch e {
       Console.print(match e {
         Mistake(mistake) => screen.mistake(mistake)
         Refusal(refusal) => screen.refusal(refusal)
+        Unfit(_) => screen.unfit_words
       })
 
       true

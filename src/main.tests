@@ -1,7 +1,7 @@
 // These tests run the real main on a simulated machine.
 import server/scenarios { run_command }
 
-fn transcript(input: Str, seed: Int = 1) -> Text {
+fn transcript(input: [u8], seed: Int = 1) -> Text {
   var output = ""
   scenarios.run(main, autostart: false, () => {
     result = run_command("--seed {seed}", input: input)
@@ -257,4 +257,38 @@ test "the scene that ends the night doesn't say how to answer its question" with
   output = transcript("stall\n".repeat(5) + "theft vera\n")
   expect turn(output, 6).ends_with("\nRaised #1 Who stole Vera's sapphire?\n")
   expect output.contains("== ADRIFT") and output.contains("At 12:00 am the needle touches zero")
+}
+
+test "my words take the place of the stock ones, and change nothing else" with scenarios {
+  mine = transcript("Theft VERA:  The countess   woke at 3:15. Her café’s safe stood open!\nquit\n")
+  stock = transcript("theft vera\nquit\n")
+  words = "The countess woke at 3:15. Her café’s safe stood open!"
+  expect turn(mine, 1).cut_text("\n\n") == ("\n    {words}", turn(stock, 1).cut_text("\n\n").1)
+  expect mine.contains("=\n 1. {words}\n\n")
+  expect mine.ends_with("=\n#1 Who stole Vera's sapphire?\n")
+}
+
+test "my words also replace what a scene says of the questions that it settles" with scenarios {
+  output = transcript("vow nell jude\nbetray nell jude: She sold him.\n")
+  expect telling(output, 2) == "She sold him." and not output.contains("So much for")
+}
+
+test "empty words mean the stock ones" with scenarios {
+  expect transcript("theft vera: \t\n") == transcript("theft vera\n")
+}
+
+const unfit = "A scene takes up to 1,000 characters, and no control characters.\n"
+
+test "an event's own refusal comes before that of its words" with scenarios {
+  output = transcript("death vera: {each("She fell.", "\u{1b}")}\n")
+  expect turn(output, 1) == "Vera isn't in any danger.\n"
+}
+
+test "overlong or unprintable words are refused, and cost nothing" with scenarios {
+  latin1: List<u8> = ['c', 'a', 'f', 0xe9]
+  bad = each(concat(["a".repeat(1001)]), concat(["It \u{1b}[31mrained."]), latin1)
+  longest = "stall: {"é".repeat(1000)}\n"
+  output = transcript(concat(["stall: ", bad, "\n", longest]))
+  expect turn(output, 1).starts_with("{unfit}\n    {"é".repeat(1000)}\n")
+  expect output.replace(unfit, "") == transcript(longest)
 }

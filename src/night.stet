@@ -3,6 +3,7 @@ import ./crew
 import ./listener { Entry, Listener }
 import ./plot { Event, Question }
 import ./tale { Tale, closes, has_no_repeats }
+import ./words { Words }
 
 // Twenty minutes each, from ten at night until six.
 pub const scenes_until_dawn = 24
@@ -12,11 +13,13 @@ type Steam = Int where 0 <= it <= max_steam
 
 pub type Night {
   pub readonly tale: Tale,
+  pub readonly own_words: List<Words> = [],  // For each scene. The stokers never get these.
   pub readonly listeners: List<Listener>,
   pub readonly steam: Steam = max_steam,
 }
   claim every listener in @listeners { is_true_diary(listener.diary, @tale.events) }
   claim @tale.events.size <= 24
+  claim @own_words.size == @tale.events.size
 
 // Each scene was heard as it was told or not at all, and paid only for questions that it closed.
 spec fn is_true_diary(diary: [Entry], events: [Event]) -> Bool {
@@ -80,13 +83,24 @@ pub fn Night.naps(self) -> Int {
   @listeners.sum(listener => listener.diary.count(entry => entry.reactions.has(:nods_off)))
 }
 
+// Like `tell`, for words as they were typed. The event's own refusals come before theirs.
+pub fn Night.add_scene(edit self, event: Event, typed: Str) -> List<Question> {
+  proved require not @is_over()
+  claim if fails { identical(self, old self) }
+  claim if succeeds { @tale.events == old @tale.events + [event] }
+
+  if @tale.refusal(event) is some(refusal) { fail refusal }
+  @tell(event, words.read(typed))
+}
+
 // Plays one turn, and returns the questions that it closed.
-pub fn Night.tell(edit self, event: Event) -> List<Question> {
+pub fn Night.tell(edit self, event: Event, own: Words = "") -> List<Question> {
   require not @is_over()
   proved require not @is_over()
   claim fails == ((old @tale).refusal(event) is not none)
   claim if fails { identical(self, old self) }
   claim if succeeds { @tale.events == old @tale.events + [event] }
+  claim if succeeds { @own_words == old @own_words + [own] }
 
   claim if succeeds {
     have_attended(old @listeners, @listeners, event, @tale.raised_in(old @tale.events.size), result)
@@ -97,6 +111,7 @@ pub fn Night.tell(edit self, event: Event) -> List<Question> {
   claim if succeeds { @steam == min(max(old @steam + awake - 3, 0), 8) }
 
   closed = @tale.tell(event)
+  @own_words.push(own)
   raised = @tale.raised_in(@tale.events.size - 1)
   shovels = @listeners.count(listener => listener.is_awake())
   attend(edit @listeners, event, raised, closed)

@@ -1,4 +1,5 @@
 // Text that's laid out for an 80-column terminal.
+import unicode
 import unicode/wrapping
 
 const width = 79
@@ -12,7 +13,7 @@ pub fn Page.line(edit self, text: Str = "") { @lines.push(text.trim_end()) }
 
 // Wraps the text, with `lead` before its first line and as much space before the others.
 pub fn Page.paragraph(edit self, text: Str, lead: Str = "") {
-  rows = wrapping.at_spaces(text, F64(width - lead.size), word => F64(word.size))
+  rows = wrapping.at_spaces(text, F64(width - lead.size), word => F64(unicode.display_width(word)))
   for at, row in rows {
     @line(if at == 0 { "{lead}{row}" } else { "{" ".repeat(lead.size)}{row}" })
   }
@@ -29,4 +30,11 @@ test "a long paragraph hangs from its lead" {
   var page = Page.new()
   page.paragraph("coal ".repeat(16), lead: " 1. ")
   expect page.text() == " 1. {"coal ".repeat(14)}coal\n    coal"
+}
+
+test "a row is filled by width, and not by bytes" {
+  word = each("café", "石炭")
+  var page = Page.new()
+  page.paragraph("{word} ".repeat(16), lead: " 1. ")
+  expect page.text() == " 1. {"{word} ".repeat(14)}{word}\n    {word}"
 }

@@ -8,6 +8,7 @@ import ./plot { Question }
 import ./prose
 import ./tale { Refusal, Tale }
 import ./talk
+import ./words
 
 pub fn welcome(seed: Int) -> Page {
   var page = Page.new()
@@ -34,6 +35,7 @@ pub fn help() -> Page {
     page.line("  {"{verb.name} {verb.operands}".pad_end(13)}{verb.meaning}")
   }
 
+  page.line("To use your own words, add them after a colon, as in: stall: Fog came in.")
   page.line("These take no time: questions, cast, help, quit")
   page
 }
@@ -97,7 +99,7 @@ pub fn scene(night: Night, closed: [Question]) -> Page {
   raised = tale.raised_in(scene)
   var page = Page.new()
   page.line()
-  page.paragraph(prose.narrate(event, closed, tale.trapped_in(scene), scene), lead: "    ")
+  page.paragraph(wording(night, scene), lead: "    ")
   remarks = talk.remarks(night.listeners)
   if not remarks.is_empty() { page.line() }
   for remark in remarks { page.paragraph(remark, lead: "- ") }
@@ -114,6 +116,14 @@ pub fn scene(night: Night, closed: [Question]) -> Page {
   }
 
   page
+}
+
+// How a scene reads: in the player's words if it has them, and otherwise in the stock ones.
+pub fn wording(night: Night, scene: Int) -> Text {
+  own = night.own_words[scene]
+  if not own.is_empty() { return own }
+  tale = night.tale
+  prose.narrate(tale.events[scene], tale.closed_in(scene), tale.trapped_in(scene), scene)
 }
 
 // The clock, the gauges and the open questions, shown before each turn.
@@ -163,6 +173,9 @@ pub fn mistake(mistake: Mistake) -> Text {
     :no_such_question => "No question has that number. Type questions for the list."
   }
 }
+
+pub const unfit_words =
+  "A scene takes up to {words.max_characters.with_commas()} characters, and no control characters."
 
 pub fn refusal(refusal: Refusal) -> Text {
   match refusal {

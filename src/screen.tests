@@ -56,14 +56,15 @@ test "a number on the screen can be typed back in" (seed: u16) {
     asked = night.tale.questions()
     labels = starting_with(questions(night), ["#"])
     for at, question in night.tale.loose_ends() {
-      expect command.parse("remind {labels[at].cut(' ').0[1..]}", asked) == :tell(:remind(question))
+      expect command.parse("remind {labels[at].cut(' ').0[1..]}", asked)
+        == :tell(:remind(question), "")
     }
   }
 }
 
 // The refusal that the line gets, or none if it's accepted.
 fn reply_to(tale: Tale, line: Str) -> Text? {
-  :tell(event) = command.parse(line, tale.questions()) else panic("it's read as an event")
+  :tell(event, "") = command.parse(line, tale.questions()) else panic("it's read as an event")
   var next = copy tale
   _ = next.tell(event) catch e { return refusal(e) }
   none
@@ -102,7 +103,7 @@ fn try_suggestions(tale: Tale, question: Question, page: Page, heading: Str) {
 
   for line in offered + withheld {
     for who in Character.all {
-      expect command.parse(line.replace("WHO", who.name), tale.questions()) is :tell(answer)
+      expect command.parse(line.replace("WHO", who.name), tale.questions()) is :tell(answer, "")
         and answer.answers(question)
         and tale.refusal(answer) is not some(:already_asked(_))
     }
