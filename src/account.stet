@@ -23,6 +23,24 @@ pub fn account(night: Night) -> Page {
   page
 }
 
+pub fn tale_so_far(night: Night) -> Page {
+  var page = Page.new()
+  if night.tale.events.is_empty() {
+    page.line("Nothing has been told yet.")
+  } else {
+    add_tale(edit page, night)
+  }
+
+  page
+}
+
+// One scene, as the tale has it.
+pub fn excerpt(night: Night, scene: Int) -> Page {
+  var page = Page.new()
+  add_scene(edit page, night, scene)
+  page
+}
+
 fn add_ending(edit page: Page, night: Night) {
   time = screen.clock(night.tale.events.size)
   if night.is_won() {
@@ -44,9 +62,11 @@ fn add_ending(edit page: Page, night: Night) {
 
 fn add_tale(edit page: Page, night: Night) {
   page.heading("Your tale")
-  for scene in 0..night.tale.events.size {
-    page.paragraph(screen.wording(night, scene), lead: "{scene + 1}. ".pad_start(4))
-  }
+  for scene in 0..night.tale.events.size { add_scene(edit page, night, scene) }
+}
+
+fn add_scene(edit page: Page, night: Night, scene: Int) {
+  page.paragraph(screen.wording(night, scene), lead: "{scene + 1}. ".pad_start(4))
 }
 
 fn add_chart(edit page: Page, night: Night) {

@@ -1,10 +1,20 @@
 // Reads a line that the player typed.
 import system
 import ./cast { Character }
+import ./night { NoSuchScene }
 import ./plot { Event, Question }
 
-// `words` are as they were typed, since the event's own refusals come before theirs.
-pub type Command = tell(Event, words: Text) | help | cast | questions | quit | blank
+// `words` are as they were typed, since any other refusal comes before theirs.
+// A scene counts from 0, and may not have been told.
+pub type Command =
+  | tell(Event, words: Text)
+  | reword(scene: Int, words: Text)
+  | tale
+  | help
+  | cast
+  | questions
+  | quit
+  | blank
 
 pub table Verb | operands: Str | meaning: Str {
   theft        | "A"           | "A is robbed. By whom?"
@@ -27,7 +37,7 @@ pub table Verb | operands: Str | meaning: Str {
   stall        | ""            | "Describe the scenery."
 }
 
-pub type Mistake = unknown_verb | unknown_name | usage(Verb) | no_such_question
+pub type Mistake = unknown_verb | unknown_name | usage(Verb) | no_such_question | reword_usage
 
 // `questions` has all that were raised, in the order that gives them their numbers.
 pub fn parse(line: [u8], questions: [Question]) -> Command {
@@ -37,6 +47,7 @@ pub fn parse(line: [u8], questions: [Question]) -> Command {
   match lowered.words().list() {
     [] => :blank
     ["help" | "?", ..] => :help
+    ["tale"] => :tale
     ["cast"] => :cast
     ["questions"] => :questions
     ["quit"] => :quit
@@ -46,9 +57,25 @@ pub fn parse(line: [u8], questions: [Question]) -> Command {
 
 // `head` is what comes before the first colon, and `words` is all that follows it.
 fn parse_with_words(head: [Str], words: Str, questions: [Question]) -> Command {
-  [first, ..] = head else fail Mistake.unknown_verb
-  verb = Verb.from_name(first) else fail Mistake.unknown_verb
-  :tell(parse_event(verb, head[1..], questions), words)
+  match head {
+    [] => fail Mistake.unknown_verb
+    ["reword", ..] => :reword(parse_scene(head[1..], :reword_usage), words)
+    [first, ..] => {
+      verb = Verb.from_name(first) else fail Mistake.unknown_verb
+      :tell(parse_event(verb, head[1..], questions), words)
+    }
+  }
+}
+
+fn parse_scene(operands: [Str], usage: Mistake) -> Int {
+  [operand] = operands else fail usage
+  number = operand.parse_int() catch e {
+    if e is :malformed { fail usage }
+    fail NoSuchScene {}
+  }
+
+  if number < 1 { fail NoSuchScene {} }
+  number - 1
 }
 
 fn parse_event(verb: Verb, operands: [Str], questions: [Question]) -> Event {

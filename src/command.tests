@@ -20,6 +20,19 @@ test "the words are all that follows the first colon" {
   expect parse(each(": Rain.", ":", "quit: now", "cast:"), []) fails :unknown_verb
 }
 
+test "a reword takes one scene's number" {
+  expect parse("REWORD 2 : Rain.", []) == :reword(1, " Rain.")
+  expect parse("reword 2", []) == :reword(1, "")
+  expect parse(
+    each("reword", "reword: Rain.", "reword x", "reword 2 Rain."),
+    [],
+  ) fails :reword_usage
+  expect parse(
+    "reword {each("0", "-9223372036854775808", "99999999999999999999")}",
+    [],
+  ) fails NoSuchScene {}
+}
+
 test "mistakes are told apart" {
   expect parse("dance vera", []) fails :unknown_verb
   expect parse("theft ahab", []) fails :unknown_name

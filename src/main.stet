@@ -3,7 +3,7 @@ import cli
 import io
 import ./account
 import ./command { Mistake }
-import ./night { Night }
+import ./night { Night, NoSuchScene }
 import ./page { Page }
 import ./screen
 import ./tale { Refusal }
@@ -22,8 +22,15 @@ fn show(page: Page) { Console.print(page.text()) }
 fn obey(edit night: Night, line: [u8]) -> Bool {
   proved require not night.is_over()
 
-  // Only a line that's read as an event and isn't refused changes the night.
-  claim if fails or Night.tell never called { identical(night, old night) }
+  // Only a line that's read as an event or a revision, and isn't refused, changes the night.
+  claim if fails or (Night.tell never called and Night.reword never called) {
+    identical(night, old night)
+  }
+
+  claim before Night.reword(_, scene, typed) {
+    last command.parse returned :reword(named, given) and named == scene and given == typed
+  }
+
   claim Night.tell.calls.size <= 1
   claim if succeeds { result == not command.parse returned :quit }
   claim before Night.tell(_, event) { last command.parse returned :tell(told, _) and told == event }
@@ -34,6 +41,11 @@ fn obey(edit night: Night, line: [u8]) -> Bool {
       show(screen.scene(night, closed))
       if not night.is_over() { show(screen.status(night)) }
     }
+    :reword(scene, typed) => {
+      night.reword(scene, typed)
+      show(account.excerpt(night, scene))
+    }
+    :tale => show(account.tale_so_far(night))
     :help => show(screen.help())
     :cast => show(screen.cast(night))
     :questions => show(screen.questions(night))
@@ -58,6 +70,7 @@ fn play(edit night: Night) {
         Mistake(mistake) => screen.mistake(mistake)
         Refusal(refusal) => screen.refusal(refusal)
         Unfit(_) => screen.unfit_words
+        NoSuchScene(_) => screen.no_such_scene
       })
 
       true

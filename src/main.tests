@@ -292,3 +292,41 @@ test "overlong or unprintable words are refused, and cost nothing" with scenario
   expect turn(output, 1).starts_with("{unfit}\n    {"é".repeat(1000)}\n")
   expect output.replace(unfit, "") == transcript(longest)
 }
+
+const no_such_scene = "No such scene has been told.\n"
+
+test "there's nothing to revise before the first scene" with scenarios {
+  output = transcript("reword 1: Rain.\nreword 1: \u{1b}\ntale\n")
+  expect turn(output, 1) == no_such_scene.repeat(2) + "Nothing has been told yet.\n"
+  expect output.contains("At 10:00 pm you climb the ladder")
+}
+
+// The scenes under the first heading of the tale.
+fn tale_in(output: Str) -> Text {
+  tale = output.cut_text("== Your tale").1 else panic("the tale is shown")
+  (tale.cut('\n').1 else panic("it has a scene")).cut_text("\n\n").0
+}
+
+test "a scene gets new words, or the stock ones that it would have had" with scenarios {
+  output = transcript(
+    "peril nell\nvow nell moss: She swore it to the wind.\nescape nell\n"
+      + "reword 1: The rail gave way.\nreword 2\ntale\nstall\n"
+  )
+  reworded = " 1. The rail gave way.\n"
+    + " 2. Nell made a vow, and meant every word: no harm would take Moss while Nell\n"
+    + "    had breath.\n"
+  expect turn(output, 4) == reworded
+  expect tale_in(output)
+    == reworded + " 3. No help came. So Nell fought her way to safety alone, an inch at a time."
+  expect output.contains("scene 5 of 24") and not output.contains("scene 6 of 24")
+}
+
+test "a reword that's refused leaves the scene's words" with scenarios {
+  (line, reply) = each(
+    ("reword 1: \u{1b}", unfit),
+    ("reword 2: Sun.", no_such_scene),
+    ("reword 1 Sun.", "Type: reword N: WORDS   (Give scene N new words.)\n"),
+  )
+  output = transcript("stall: Rain.\n{line}\n")
+  expect turn(output, 2) == reply and tale_in(output) == " 1. Rain."
+}

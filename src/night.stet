@@ -21,6 +21,8 @@ pub type Night {
   claim @tale.events.size <= 24
   claim @own_words.size == @tale.events.size
 
+pub data NoSuchScene {}
+
 // Each scene was heard as it was told or not at all, and paid only for questions that it closed.
 spec fn is_true_diary(diary: [Entry], events: [Event]) -> Bool {
   diary.size == events.size and every scene, entry in diary {
@@ -117,6 +119,19 @@ pub fn Night.tell(edit self, event: Event, own: Words = "") -> List<Question> {
   attend(edit @listeners, event, raised, closed)
   @steam = (@steam + steam_made(shovels)).clamp(0, max_steam)
   closed
+}
+
+pub fn Night.reword(edit self, scene: Int, typed: Str) {
+  claim (fails NoSuchScene) == (not 0 <= scene < (old @tale).events.size)
+  claim if fails { identical(self, old self) }
+
+  // It changes nothing but the words of that one scene.
+  claim identical(self, Night { ..old self, own_words: @own_words })
+  claim every other, own in old @own_words { other == scene or @own_words[other] == own }
+  claim if succeeds { @own_words[scene] == words.read(typed) }
+
+  if not 0 <= scene < @own_words.size { fail NoSuchScene {} }
+  @own_words[scene] = words.read(typed)
 }
 
 fn attend(edit listeners: List<Listener>, event: Event, raised: Question?, closed: [Question]) {

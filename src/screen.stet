@@ -36,7 +36,9 @@ pub fn help() -> Page {
   }
 
   page.line("To use your own words, add them after a colon, as in: stall: Fog came in.")
-  page.line("These take no time: questions, cast, help, quit")
+  page.line("These take no time: questions, cast, help, quit, tale, reword")
+  page.line("  tale             Read the tale so far.")
+  page.line("  reword N: WORDS  Give scene N new words, or with none, the stock ones.")
   page
 }
 
@@ -171,8 +173,11 @@ pub fn mistake(mistake: Mistake) -> Text {
     :unknown_name => "The names are {Character.all.map(who => who.name).join(", ")}."
     :usage(verb) => "Type: {"{verb.name} {verb.operands}".trim_end()}   ({verb.meaning})"
     :no_such_question => "No question has that number. Type questions for the list."
+    :reword_usage => "Type: reword N: WORDS   (Give scene N new words.)"
   }
 }
+
+pub const no_such_scene = "No such scene has been told."
 
 pub const unfit_words =
   "A scene takes up to {words.max_characters.with_commas()} characters, and no control characters."
