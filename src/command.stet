@@ -1,7 +1,7 @@
 // Reads a line that the player typed.
 import system
 import ./cast { Character }
-import ./night { NoSuchScene }
+import ./night { Night, NoSuchScene }
 import ./plot { Event, Question }
 
 // `words` are as they were typed, since any other refusal comes before theirs.
@@ -9,6 +9,7 @@ import ./plot { Event, Question }
 pub type Command =
   | tell(Event, words: Text)
   | reword(scene: Int, words: Text)
+  | back(scene: Int?)  // None means the last.
   | tale
   | help
   | cast
@@ -37,16 +38,25 @@ pub table Verb | operands: Str | meaning: Str {
   stall        | ""            | "Describe the scenery."
 }
 
-pub type Mistake = unknown_verb | unknown_name | usage(Verb) | no_such_question | reword_usage
+pub type Mistake =
+  | unknown_verb
+  | unknown_name
+  | usage(Verb)
+  | no_such_question
+  | reword_usage
+  | back_usage
 
 // `questions` has all that were raised, in the order that gives them their numbers.
 pub fn parse(line: [u8], questions: [Question]) -> Command {
   // A byte that isn't UTF-8 becomes an unprintable character, so words that have one are refused.
   text = system.decode_file_name(line)
   lowered = text.lower_ascii()
-  match lowered.words().list() {
+  parts = lowered.words().list()
+  match parts {
     [] => :blank
     ["help" | "?", ..] => :help
+    ["back"] => :back(none)
+    ["back", _, ..] => :back(parse_scene(parts[1..], :back_usage))
     ["tale"] => :tale
     ["cast"] => :cast
     ["questions"] => :questions
@@ -110,6 +120,36 @@ fn parse_event(verb: Verb, operands: [Str], questions: [Question]) -> Event {
     (:clue, [a]) => :clue(a)
     (:stall, []) => :stall
     else => panic("{verb.name} has the wrong operands in the table of verbs")
+  }
+}
+
+// The line that would tell a scene again, in the same words.
+pub fn line_of(night: Night, scene: Int) -> Text {
+  line = spell(night.tale.events[scene], night.tale.questions())
+  own = night.own_words[scene]
+  if own.is_empty() { line } else { "{line}: {own}" }
+}
+
+fn spell(event: Event, questions: [Question]) -> Text {
+  match event {
+    :theft(a) => "theft {a.name}"
+    :disguise(a) => "disguise {a.name}"
+    :peril(a) => "peril {a.name}"
+    :vow(a, b) => "vow {a.name} {b.name}"
+    :love(a, b) => "love {a.name} {b.name}"
+    :betray(a, b) => "betray {a.name} {b.name}"
+    :arrest(a, b) => "arrest {a.name} {b.name}"
+    :revenge(a, b) => "revenge {a.name} {b.name}"
+    :unmask(a, b) => "unmask {a.name} {b.name}"
+    :rescue(a, b) => "rescue {a.name} {b.name}"
+    :escape(a) => "escape {a.name}"
+    :death(a) => "death {a.name}"
+    :wed(a, b) => "wed {a.name} {b.name}"
+    :spurn(a, b) => "spurn {a.name} {b.name}"
+    :forgive(a, b) => "forgive {a.name} {b.name}"
+    :clue(a) => "clue {a.name}"
+    :remind(question) => "remind {1 + (questions.find(question) else panic("it was raised"))}"
+    :stall => "stall"
   }
 }
 

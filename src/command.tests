@@ -1,4 +1,4 @@
-import ./samples { all_questions, random_tale }
+import ./samples { all_events, all_questions, random_tale }
 import ./tale { Tale }
 
 test "case and spacing don't matter" {
@@ -31,6 +31,22 @@ test "a reword takes one scene's number" {
     "reword {each("0", "-9223372036854775808", "99999999999999999999")}",
     [],
   ) fails NoSuchScene {}
+}
+
+test "back takes a scene's number, or none" {
+  expect parse(" Back ", []) == :back(none) and parse("back 3", []) == :back(2)
+  expect parse(each("back x", "back 1 2", "back 1: Rain."), []) fails :back_usage
+  expect parse("back {each("0", "-1", "99999999999999999999")}", []) fails NoSuchScene {}
+}
+
+test "every event is spelled as a line that's read as that event" (seed: u16) {
+  tale = random_tale(seed, 12)
+  questions = tale.questions()
+  for event in all_events(tale) {
+    line = spell(event, questions)
+    expect parse(line, questions) == :tell(event, "")
+    expect line == line.lower_ascii().words().list().join(" ")
+  }
 }
 
 test "mistakes are told apart" {

@@ -23,7 +23,8 @@ fn obey(edit night: Night, line: [u8]) -> Bool {
   proved require not night.is_over()
 
   // Only a line that's read as an event or a revision, and isn't refused, changes the night.
-  claim if fails or (Night.tell never called and Night.reword never called) {
+  claim if fails { identical(night, old night) }
+  claim if command.parse returned :tale | :help | :cast | :questions | :blank | :quit {
     identical(night, old night)
   }
 
@@ -31,9 +32,11 @@ fn obey(edit night: Night, line: [u8]) -> Bool {
     last command.parse returned :reword(named, given) and named == scene and given == typed
   }
 
-  claim Night.tell.calls.size <= 1
+  claim Night.add_scene.calls.size <= 1
   claim if succeeds { result == not command.parse returned :quit }
-  claim before Night.tell(_, event) { last command.parse returned :tell(told, _) and told == event }
+  claim before Night.add_scene(_, event, typed) {
+    last command.parse returned :tell(told, given) and told == event and given == typed
+  }
 
   match command.parse(line, night.tale.questions()) {
     :tell(event, typed) => {
@@ -44,6 +47,13 @@ fn obey(edit night: Night, line: [u8]) -> Bool {
     :reword(scene, typed) => {
       night.reword(scene, typed)
       show(account.excerpt(night, scene))
+    }
+    :back(named) => {
+      scene = named else (night.tale.events.size - 1)
+      longer = copy night
+      night.take_back(scene)
+      show(screen.taken_back(longer, scene))
+      show(screen.status(night))
     }
     :tale => show(account.tale_so_far(night))
     :help => show(screen.help())

@@ -296,8 +296,8 @@ test "overlong or unprintable words are refused, and cost nothing" with scenario
 const no_such_scene = "No such scene has been told.\n"
 
 test "there's nothing to revise before the first scene" with scenarios {
-  output = transcript("reword 1: Rain.\nreword 1: \u{1b}\ntale\n")
-  expect turn(output, 1) == no_such_scene.repeat(2) + "Nothing has been told yet.\n"
+  output = transcript("back\nback 0\nback 1\nreword 1: Rain.\nreword 1: \u{1b}\ntale\n")
+  expect turn(output, 1) == no_such_scene.repeat(5) + "Nothing has been told yet.\n"
   expect output.contains("At 10:00 pm you climb the ladder")
 }
 
@@ -329,4 +329,31 @@ test "a reword that's refused leaves the scene's words" with scenarios {
   )
   output = transcript("stall: Rain.\n{line}\n")
   expect turn(output, 2) == reply and tale_in(output) == " 1. Rain."
+}
+
+// The gauges that were shown last before the prompt of this number, counting from 1.
+fn gauges(output: Str, prompt: Int) -> Text {
+  output.split_text("What happens next?\n")[prompt - 1].split_text("\n== ").last()
+    else panic("they have a heading")
+}
+
+test "a scene that's taken back might never have been told" with scenarios {
+  start = "theft vera\nclue rook: A glove.\n"
+  output = transcript(start + "arrest moss vera\nback\narrest rook vera\nback 1\ntheft vera\n")
+  expect turn(output, 4) == "Took back 3: arrest moss vera\n"
+  expect gauges(output, 5) == gauges(output, 3) and gauges(output, 5).contains("\n  #1 Who stole")
+  expect turn(output, 5) == turn(transcript(start + "arrest rook vera\n"), 3)
+  expect turn(output, 5).contains("Raised #2 Will Rook escape hanging for Vera's sapphire?")
+  expect turn(output, 6) == """
+    Took back 1: theft vera
+    Took back 2: clue rook: A glove.
+    Took back 3: arrest rook vera
+
+    """
+  expect gauges(output, 7) == gauges(output, 1) and turn(output, 7) == turn(output, 1)
+}
+
+test "a long scene is taken back on one line" with scenarios {
+  line = "stall: {"Rain. ".repeat(99)}Rain."
+  expect turn(transcript("{line}\nback 2\nback\n"), 2) == "{no_such_scene}Took back 1: {line}\n"
 }

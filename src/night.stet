@@ -12,6 +12,7 @@ pub const max_steam = 8
 type Steam = Int where 0 <= it <= max_steam
 
 pub type Night {
+  pub readonly seed: Int,
   pub readonly tale: Tale,
   pub readonly own_words: List<Words> = [],  // For each scene. The stokers never get these.
   pub readonly listeners: List<Listener>,
@@ -60,9 +61,9 @@ pub proof fn missed_answer_never_pays(night: Night, stoker: Int, question: Quest
 }
 
 pub fn Night.new(seed: Int) -> Night {
-  claim result.tale.events == [] and result.steam == 8
+  claim result.tale.events == [] and result.steam == 8 and result.seed == seed
 
-  Night { tale: Tale.new(), listeners: crew.deal(seed).map(taste => Listener.new(taste)) }
+  Night { seed, tale: Tale.new(), listeners: crew.deal(seed).map(taste => Listener.new(taste)) }
 }
 
 pub fn Night.is_dawn(self) -> Bool { @tale.events.size >= scenes_until_dawn }
@@ -103,6 +104,7 @@ pub fn Night.tell(edit self, event: Event, own: Words = "") -> List<Question> {
   claim if fails { identical(self, old self) }
   claim if succeeds { @tale.events == old @tale.events + [event] }
   claim if succeeds { @own_words == old @own_words + [own] }
+  claim @seed == old @seed
 
   claim if succeeds {
     have_attended(old @listeners, @listeners, event, @tale.raised_in(old @tale.events.size), result)
@@ -132,6 +134,27 @@ pub fn Night.reword(edit self, scene: Int, typed: Str) {
 
   if not 0 <= scene < @own_words.size { fail NoSuchScene {} }
   @own_words[scene] = words.read(typed)
+}
+
+// Takes back this scene and all after it. The others are told afresh, so it leaves no trace.
+pub fn Night.take_back(edit self, scene: Int) {
+  claim fails == (not 0 <= scene < (old @tale).events.size)
+  claim if fails { identical(self, old self) }
+  claim if succeeds {
+    @seed == old @seed
+      and @tale.events == (old @tale).events[..scene]
+      and @own_words == (old @own_words)[..scene]
+      and not @is_over()
+  }
+
+  if not 0 <= scene < @tale.events.size { fail NoSuchScene {} }
+  var retold = Night.new(@seed)
+  for at in 0..scene {
+    _ = retold.tell(@tale.events[at], @own_words[at]) catch _ { panic("it was told before") }
+    if retold.is_over() { panic("the night went on after this scene") }
+  }
+
+  self = retold
 }
 
 fn attend(edit listeners: List<Listener>, event: Event, raised: Question?, closed: [Question]) {

@@ -93,3 +93,17 @@ test "a twist rouses a sleeper even if its scene answers a second question" {
   expect night.listeners[3].diary[5].payoffs.map(payoff => payoff.verdict) == [:surprised, :twist]
   for sleeper in night.listeners[..2] { expect sleeper.diary[5].reactions == [:roused] }
 }
+
+test "going back to any scene gives the night as it was then" (seed: u16) {
+  var night = Night.new(seed), history = List<Night>()
+  for at, event in play(:dabbler, seed).tale.events {
+    history.push(night)
+    _ = night.tell(event, if at % 2 == 0 { "Scene {at}." } else { "" })
+  }
+
+  for scene, then in history {
+    var shorter = copy night
+    shorter.take_back(scene)
+    expect shorter == then
+  }
+}

@@ -36,9 +36,11 @@ pub fn help() -> Page {
   }
 
   page.line("To use your own words, add them after a colon, as in: stall: Fog came in.")
-  page.line("These take no time: questions, cast, help, quit, tale, reword")
+  page.line("These take no time: questions, cast, help, quit, tale, reword, back")
   page.line("  tale             Read the tale so far.")
   page.line("  reword N: WORDS  Give scene N new words, or with none, the stock ones.")
+  page.line("  back             Take back the last scene.")
+  page.line("  back N           Take back scene N and all after it.")
   page
 }
 
@@ -128,6 +130,17 @@ pub fn wording(night: Night, scene: Int) -> Text {
   prose.narrate(tale.events[scene], tale.closed_in(scene), tale.trapped_in(scene), scene)
 }
 
+// The scenes from `first` on, of the night as it was. They aren't wrapped, so they can be typed
+// back.
+pub fn taken_back(night: Night, first: Int) -> Page {
+  var page = Page.new()
+  for scene in first..night.tale.events.size {
+    page.line("Took back {scene + 1}: {command.line_of(night, scene)}")
+  }
+
+  page
+}
+
 // The clock, the gauges and the open questions, shown before each turn.
 pub fn status(night: Night) -> Page {
   scene = night.tale.events.size
@@ -174,6 +187,7 @@ pub fn mistake(mistake: Mistake) -> Text {
     :usage(verb) => "Type: {"{verb.name} {verb.operands}".trim_end()}   ({verb.meaning})"
     :no_such_question => "No question has that number. Type questions for the list."
     :reword_usage => "Type: reword N: WORDS   (Give scene N new words.)"
+    :back_usage => "Type: back, or back N   (Take back the last scene, or all from scene N.)"
   }
 }
 
