@@ -1,0 +1,60 @@
+// A night as text that the player can read and edit: its number, and then a line for each scene.
+import ./command { Mistake }
+import ./night { Night, NoSuchScene }
+import ./screen
+import ./tale { Refusal }
+import ./words { Unfit }
+
+// `number` counts from 1, and includes blank lines.
+pub data BadLine { number: Int, reason: Text }
+
+type Misplaced = not_an_event | too_late
+
+pub fn write(night: Night) -> Text {
+  var text = "night {night.seed}\n"
+  for scene in 0..night.tale.events.size { text.add("{command.line_of(night, scene)}\n") }
+  text
+}
+
+// Returns none if there's nothing but blank lines.
+pub fn read(contents: [u8]) -> Night? {
+  // Some editors begin a file with a byte-order mark.
+  lines = (contents.strip_prefix("\u{feff}") else contents).split('\n').list()
+  first = try lines.find_where(line => not line.trim().is_empty())
+  seed = seed_in(lines[first])
+    else fail BadLine { number: first + 1, reason: "A manuscript begins with: night N" }
+
+  var night = Night.new(seed)
+  for at in first + 1..lines.size {
+    add_line(edit night, lines[at]) catch e {
+      reason = match e {
+        Mistake(mistake) => screen.mistake(mistake)
+        Refusal(refusal) => screen.refusal(refusal)
+        Unfit(_) => screen.unfit_words
+        Misplaced(:too_late) => "The night is over."
+        Misplaced(:not_an_event) | NoSuchScene(_) => "Only events belong in a manuscript."
+      }
+
+      fail BadLine { number: at + 1, reason }
+    }
+  }
+
+  night
+}
+
+fn seed_in(line: [u8]) -> Int? {
+  lowered = (try line.utf8()).lower_ascii()
+  ["night", number] = lowered.words().list() else return none
+  number.to_int()
+}
+
+fn add_line(edit night: Night, line: [u8]) {
+  match command.parse(line, night.tale.questions()) {
+    :tell(event, typed) => {
+      if night.is_over() { fail Misplaced.too_late }
+      _ = night.add_scene(event, typed)
+    }
+    :blank => {}
+    else => fail Misplaced.not_an_event
+  }
+}
