@@ -1,8 +1,12 @@
-// Keep the Stokers Awake. This module reads and prints the lines, and the others use no ports.
+// Keep the Stokers Awake. This module reads and prints the lines, and `keeper` has the file. The
+// others use no ports.
 import cli
 import io
+import system
 import ./account
 import ./command { Mistake }
+import ./keeper { Keeper }
+import ./manuscript { BadLine }
 import ./night { Night, NoSuchScene }
 import ./page { Page }
 import ./screen
@@ -11,15 +15,16 @@ import ./words { Unfit }
 
 // Tell a night-long serial to a boiler room crew. Type help once it has started.
 data Options {
-  seed: Int?,  // play night number N, whose stokers always have the same favorites
+  seed: Int?,       // play night number N, whose stokers always have the same favorites
+  keep: cli.File?,  // keep the manuscript in FILE, and carry on with any that's there
 }
 
-Options is cli.Cli { seed as "--seed N" }
+Options is cli.Cli { seed as "--seed N", keep as "--keep FILE" }
 
 fn show(page: Page) { Console.print(page.text()) }
 
 // Returns false if the player has quit.
-fn obey(edit night: Night, line: [u8]) -> Bool {
+fn obey(edit night: Night, keeper: Keeper, line: [u8]) -> Bool {
   proved require not night.is_over()
 
   // Only a line that's read as an event or a revision, and isn't refused, changes the night.
@@ -41,17 +46,20 @@ fn obey(edit night: Night, line: [u8]) -> Bool {
   match command.parse(line, night.tale.questions()) {
     :tell(event, typed) => {
       closed = night.add_scene(event, typed)
+      keeper.save(night)
       show(screen.scene(night, closed))
       if not night.is_over() { show(screen.status(night)) }
     }
     :reword(scene, typed) => {
       night.reword(scene, typed)
+      keeper.save(night)
       show(account.excerpt(night, scene))
     }
     :back(named) => {
       scene = named else (night.tale.events.size - 1)
       longer = copy night
       night.take_back(scene)
+      keeper.save(night)
       show(screen.taken_back(longer, scene))
       show(screen.status(night))
     }
@@ -66,7 +74,7 @@ fn obey(edit night: Night, line: [u8]) -> Bool {
   true
 }
 
-fn play(edit night: Night) {
+fn play(edit night: Night, keeper: Keeper) {
   // It goes on until the night is over, the player quits or the input ends.
   claim if succeeds {
     night.is_over() or last obey returned false or last io.Reader.read_line returned none
@@ -75,12 +83,13 @@ fn play(edit night: Night) {
   var input = io.stdin()
   while not night.is_over() {
     line = input.read_line() else return
-    goes_on = obey(edit night, line) catch e {
+    goes_on = obey(edit night, keeper, line) catch e {
       Console.print(match e {
         Mistake(mistake) => screen.mistake(mistake)
         Refusal(refusal) => screen.refusal(refusal)
         Unfit(_) => screen.unfit_words
         NoSuchScene(_) => screen.no_such_scene
+        io.Error(error) => fail error
       })
 
       true
@@ -90,22 +99,43 @@ fn play(edit night: Night) {
   }
 }
 
+fn complain(code: u8, message: Str) -> u8 {
+  io.report(code, "stokers: {system.unquoted_line(message)}")
+}
+
 fn main() -> u8 {
   // However the night ends, the last thing shown is the account of it.
-  claim after play(night) returned _ {
+  claim after play(night, _) returned _ {
     result == 0 and any account.account(told) returned page {
       identical(told, night) and last show(shown) returned _ and shown == page
     }
   }
 
   options = cli.read<Options>("stokers") catch e { return cli.report(e) }
-  seed = options.seed else Random.below(10_000)
-  var night = Night.new(seed)
-  for page in [screen.welcome(seed), screen.cast(night), screen.help(), screen.status(night)] {
-    show(page)
+  keeper = Keeper.new(options.keep?.path())
+  file = options.keep?.text() else ""
+  kept = keeper.load() catch e {
+    return match e {
+      BadLine(bad) => complain(1, "{file} line {bad.number}: {bad.reason}")
+      io.Error(error) => io.report(1, "stokers: {error}")
+    }
   }
 
-  play(edit night) catch e { return io.report(1, "stokers: {e}") }
+  is_new = kept is none
+  var night = kept else Night.new(options.seed else Random.below(10_000))
+  if options.seed is some(seed) and seed != night.seed {
+    return complain(2, "{file} is night {night.seed}, and not night {seed}.")
+  }
+
+  if is_new {
+    keeper.save(night) catch e { return io.report(1, "stokers: {e}") }
+  }
+
+  for page in [screen.welcome(night.seed), screen.cast(night), screen.help()] { show(page) }
+  if not is_new { show(account.tale_so_far(night)) }
+  show(screen.status(night))
+
+  play(edit night, keeper) catch e { return io.report(1, "stokers: {e}") }
   show(account.account(night))
   0
 }

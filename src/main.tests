@@ -1,5 +1,7 @@
 // These tests run the real main on a simulated machine.
-import server/scenarios { run_command }
+import server/scenarios {
+  CommandResult, becomes_true, main_host, read_file, run_command, start_command, write_file,
+}
 
 fn transcript(input: [u8], seed: Int = 1) -> Text {
   var output = ""
@@ -356,4 +358,93 @@ test "a scene that's taken back might never have been told" with scenarios {
 test "a long scene is taken back on one line" with scenarios {
   line = "stall: {"Rain. ".repeat(99)}Rain."
   expect turn(transcript("{line}\nback 2\nback\n"), 2) == "{no_such_scene}Took back 1: {line}\n"
+}
+
+test "a game that's killed has kept all that it showed, and can be carried on" with scenarios {
+  scenarios.run(main, autostart: false, () => {
+    game = start_command("--seed 1 --keep tale.txt")
+    game.type_text("THEFT  vera :  Gone!\ndeath vera\nremind 1:\nclue rook\nback\n")
+    expect becomes_true(1s, () => game.stdout().contains("Took back"))
+    game.signal(:kill)
+    kept = "night 1\ntheft vera: Gone!\nremind 1\n"
+    expect read_file("tale.txt") == kept
+
+    again = run_command(each("--keep tale.txt", "--seed 1 --keep tale.txt"))
+    opening = game.stdout().cut_text("\n== 10:00 pm").0
+    expect again.exit_code == 0 and again.stdout.starts_with("{opening}\n== Your tale")
+    expect tale_in(again.stdout).starts_with(" 1. Gone!\n 2. A reward was cried")
+    expect gauges(again.stdout, 1) == gauges(game.stdout(), 3)
+    expect not again.stdout.contains("\n- ") and not again.stdout.contains("Raised")
+    expect read_file("tale.txt") == kept
+
+    expect run_command("--seed 2 --keep tale.txt", input: "stall\n")
+      == CommandResult { exit_code: 2, stderr: "stokers: tale.txt is night 1, and not night 2.\n" }
+    expect read_file("tale.txt") == kept
+  })
+}
+
+test "a missing or empty file starts a new night, and is written at once" with scenarios {
+  scenarios.run(main, autostart: false, () => {
+    if each(false, true) { write_file("tale.txt", "") }
+    game = start_command("--keep tale.txt")
+    expect becomes_true(1s, () => game.stdout().contains("What happens next?"))
+    kept = read_file("tale.txt") else panic("it was written")
+    seed = kept.trim_prefix("night ").trim_suffix("\n")
+    expect run_command("--seed {seed}").stdout.starts_with(game.stdout())
+  })
+}
+
+test "a manuscript that I edited isn't rewritten until I change the night" with scenarios {
+  scenarios.run(main, autostart: false, () => {
+    edited = "night 1\r\n\r\nTheft  VERA :Gone!\r\n"
+    write_file("tale.txt", edited)
+    expect run_command("--keep tale.txt", input: "tale\nback 2\ndeath vera\n").exit_code == 0
+    expect read_file("tale.txt") == edited
+    expect run_command("--keep tale.txt", input: "reword 1: Lost!\n").exit_code == 0
+    expect read_file("tale.txt") == "night 1\ntheft vera: Lost!\n"
+  })
+}
+
+test "a bad line is reported, and its file is left as it was" with scenarios {
+  (contents, complaint) = each(
+    ("night 1\n\ntheft vera\nwed vera vera\n", "line 4: That takes two different people."),
+    ("night 1\n" + "stall\n".repeat(7), "line 8: The night is over."),
+    ("Dear Mother,\nI am well.\n", "line 1: A manuscript begins with: night N"),
+  )
+  file = each("bad.txt", "my café.txt")
+  scenarios.run(main, autostart: false, () => {
+    write_file(file, contents)
+    expect run_command("--keep '{file}'", input: "stall\n")
+      == CommandResult { exit_code: 1, stderr: "stokers: {file} {complaint}\n" }
+    expect read_file(file) == contents
+  })
+}
+
+test "a file that can't be read or made stops the game before it starts" with scenarios {
+  scenarios.run(main, autostart: false, () => {
+    write_file("locked.txt", "night 1\n")
+    main_host().edit_disk(disk => { disk.denied = ["locked.txt"] })
+    file = each("locked.txt", "nowhere/tale.txt")
+    result = run_command("--keep {file}")
+    expect result.exit_code == 1 and result.stdout == ""
+    expect result.stderr.starts_with("stokers: ") and result.stderr.contains(file)
+  })
+}
+
+test "a change that can't be saved isn't shown" with scenarios {
+  scenarios.run(main, autostart: false, () => {
+    write_file("tale.txt", "night 1\nstall\n")
+    main_host().edit_disk(disk => { disk.free_bytes = 0 })
+    result = run_command("--keep tale.txt", input: each("theft vera", "reword 1: Rain.", "back"))
+    expect result.exit_code == 1 and result.stderr.starts_with("stokers: ")
+    expect turn(result.stdout, 1) == "" and result.stdout.ends_with("What happens next?\n")
+    expect read_file("tale.txt") == "night 1\nstall\n"
+  })
+}
+
+test "without the option, nothing is written" with scenarios {
+  scenarios.run(main, autostart: false, () => {
+    expect run_command("", input: "stall: Rain.\nreword 1\nback\n").exit_code == 0
+    expect main_host().edit_disk(disk => disk.files.is_empty())
+  })
 }
