@@ -7,7 +7,7 @@ import ./account
 import ./command { Mistake }
 import ./keeper { Keeper }
 import ./manuscript { BadLine }
-import ./night { Night, NoSuchScene }
+import ./night { Night, NoSuchScene, TooLate }
 import ./page { Page }
 import ./screen
 import ./tale { Refusal }
@@ -25,8 +25,6 @@ fn show(page: Page) { Console.print(page.text()) }
 
 // Returns false if the player has quit.
 fn obey(edit night: Night, keeper: Keeper, line: [u8]) -> Bool {
-  proved require not night.is_over()
-
   // Only a line that's read as an event or a revision, and isn't refused, changes the night.
   claim if fails { identical(night, old night) }
   claim if command.parse returned :tale | :help | :cast | :questions | :blank | :quit {
@@ -75,27 +73,33 @@ fn obey(edit night: Night, keeper: Keeper, line: [u8]) -> Bool {
 }
 
 fn play(edit night: Night, keeper: Keeper) {
-  // It goes on until the night is over, the player quits or the input ends.
+  // It goes on until a scene ends the night, the player quits or the input ends.
   claim if succeeds {
-    night.is_over() or last obey returned false or last io.Reader.read_line returned none
+    (night.is_over() and Night.add_scene returned _)
+      or last obey returned false
+      or last io.Reader.read_line returned none
   }
 
   var input = io.stdin()
-  while not night.is_over() {
+  loop {
     line = input.read_line() else return
+
+    // A manuscript may be over when it's opened, and can still be revised.
+    was_over = night.is_over()
     goes_on = obey(edit night, keeper, line) catch e {
       Console.print(match e {
         Mistake(mistake) => screen.mistake(mistake)
         Refusal(refusal) => screen.refusal(refusal)
         Unfit(_) => screen.unfit_words
         NoSuchScene(_) => screen.no_such_scene
+        TooLate(_) => screen.night_is_over
         io.Error(error) => fail error
       })
 
       true
     }
 
-    if not goes_on { return }
+    if not goes_on or (night.is_over() and not was_over) { return }
   }
 }
 
@@ -132,8 +136,12 @@ fn main() -> u8 {
   }
 
   for page in [screen.welcome(night.seed), screen.cast(night), screen.help()] { show(page) }
-  if not is_new { show(account.tale_so_far(night)) }
-  show(screen.status(night))
+  if is_new {
+    show(screen.status(night))
+  } else {
+    show(account.tale_so_far(night))
+    show(screen.resumption(night))
+  }
 
   play(edit night, keeper) catch e { return io.report(1, "stokers: {e}") }
   show(account.account(night))

@@ -1,6 +1,6 @@
 // A night as text that the player can read and edit: its number, and then a line for each scene.
 import ./command { Mistake }
-import ./night { Night, NoSuchScene }
+import ./night { Night, NoSuchScene, TooLate }
 import ./screen
 import ./tale { Refusal }
 import ./words { Unfit }
@@ -8,7 +8,7 @@ import ./words { Unfit }
 // `number` counts from 1, and includes blank lines.
 pub data BadLine { number: Int, reason: Text }
 
-type Misplaced = not_an_event | too_late
+data NotAnEvent {}
 
 pub fn write(night: Night) -> Text {
   var text = "night {night.seed}\n"
@@ -31,8 +31,8 @@ pub fn read(contents: [u8]) -> Night? {
         Mistake(mistake) => screen.mistake(mistake)
         Refusal(refusal) => screen.refusal(refusal)
         Unfit(_) => screen.unfit_words
-        Misplaced(:too_late) => "The night is over."
-        Misplaced(:not_an_event) | NoSuchScene(_) => "Only events belong in a manuscript."
+        TooLate(_) => "The night is over."
+        NotAnEvent(_) | NoSuchScene(_) => "Only events belong in a manuscript."
       }
 
       fail BadLine { number: at + 1, reason }
@@ -50,11 +50,8 @@ fn seed_in(line: [u8]) -> Int? {
 
 fn add_line(edit night: Night, line: [u8]) {
   match command.parse(line, night.tale.questions()) {
-    :tell(event, typed) => {
-      if night.is_over() { fail Misplaced.too_late }
-      _ = night.add_scene(event, typed)
-    }
+    :tell(event, typed) => { _ = night.add_scene(event, typed) }
     :blank => {}
-    else => fail Misplaced.not_an_event
+    else => fail NotAnEvent {}
   }
 }

@@ -2,7 +2,7 @@
 import ./crew
 import ./listener { Entry, Listener }
 import ./plot { Event, Question }
-import ./tale { Tale, closes, has_no_repeats }
+import ./tale { Refusal, Tale, closes, has_no_repeats }
 import ./words { Words }
 
 // Twenty minutes each, from ten at night until six.
@@ -23,6 +23,7 @@ pub type Night {
   claim @own_words.size == @tale.events.size
 
 pub data NoSuchScene {}
+pub data TooLate {}
 
 // Each scene was heard as it was told or not at all, and paid only for questions that it closed.
 spec fn is_true_diary(diary: [Entry], events: [Event]) -> Bool {
@@ -88,10 +89,13 @@ pub fn Night.naps(self) -> Int {
 
 // Like `tell`, for words as they were typed. The event's own refusals come before theirs.
 pub fn Night.add_scene(edit self, event: Event, typed: Str) -> List<Question> {
-  proved require not @is_over()
+  claim (fails TooLate) == (old self).is_over()
+  claim (fails Refusal) == (not (old self).is_over() and (old @tale).refusal(event) is not none)
   claim if fails { identical(self, old self) }
   claim if succeeds { @tale.events == old @tale.events + [event] }
+  claim if succeeds { @own_words == old @own_words + [words.read(typed)] }
 
+  if @is_over() { fail TooLate {} }
   if @tale.refusal(event) is some(refusal) { fail refusal }
   @tell(event, words.read(typed))
 }

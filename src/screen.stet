@@ -69,6 +69,15 @@ pub fn cast(night: Night) -> Page {
   page
 }
 
+// Where a night that was kept had got to.
+pub fn resumption(night: Night) -> Page {
+  if not night.is_over() { return status(night) }
+  var page = Page.new()
+  page.line()
+  page.line(night_is_over)
+  page
+}
+
 // The open questions, each with the lines that would answer it, and where the stokers stand.
 pub fn questions(night: Night) -> Page {
   var page = Page.new()
@@ -140,6 +149,8 @@ pub fn taken_back(night: Night, first: Int) -> Page {
 
   page
 }
+
+pub const night_is_over = "The night is over. You can go back, reword or quit."
 
 // The clock, the gauges and the open questions, shown before each turn.
 pub fn status(night: Night) -> Page {
