@@ -3,16 +3,18 @@ import io
 import ./manuscript
 import ./night { Night }
 
-// With no path, it reads and writes nothing.
-pub type Keeper { path: Path? }
+pub type Keeper {
+  path: Path?,              // With none, it reads and writes nothing.
+  contents: List<u8> = [],  // What it last read or wrote there.
+}
 
 pub fn Keeper.new(take path: Path?) -> Keeper { Keeper { path } }
 
 // Returns none if the file has no night in it yet.
-pub fn Keeper.load(self) -> Night? {
+pub fn Keeper.load(edit self) -> Night? {
   path = try @path
-  contents = io.read(path) catch io.Error { reason: :missing, .. } { return none }
-  night = try manuscript.read(contents)
+  @contents = io.read(path) catch io.Error { reason: :missing, .. } { return none }
+  night = try manuscript.read(@contents)
 
   // It's better to learn now that the file is read-only than after writing a scene.
   _ = io.open_to_write(path, create: false)
@@ -20,7 +22,14 @@ pub fn Keeper.load(self) -> Night? {
 }
 
 // Whatever stops it, the file has all of the old manuscript or all of the new.
-pub fn Keeper.save(self, night: Night) {
+pub fn Keeper.save(edit self, night: Night) {
   path = @path else return
-  io.save(path, manuscript.write(night))
+  contents = manuscript.write(night).into_bytes()
+  io.update(path, found => {
+    // Saving over the work of an editor or a second game would erase it.
+    if found is some(theirs) and theirs != @contents { fail io.error(path, :changed) }
+    contents
+  })
+
+  @contents = contents
 }

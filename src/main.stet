@@ -24,7 +24,7 @@ Options is cli.Cli { seed as "--seed N", keep as "--keep FILE" }
 fn show(page: Page) { Console.print(page.text()) }
 
 // Returns false if the player has quit.
-fn obey(edit night: Night, keeper: Keeper, line: [u8]) -> Bool {
+fn obey(edit night: Night, edit keeper: Keeper, line: [u8]) -> Bool {
   // Only a line that's read as an event or a revision, and isn't refused, changes the night.
   claim if fails { identical(night, old night) }
   claim if command.parse returned :tale | :help | :cast | :questions | :blank | :quit {
@@ -72,7 +72,7 @@ fn obey(edit night: Night, keeper: Keeper, line: [u8]) -> Bool {
   true
 }
 
-fn play(edit night: Night, keeper: Keeper) {
+fn play(edit night: Night, edit keeper: Keeper) {
   // It goes on until a scene ends the night, the player quits or the input ends.
   claim if succeeds {
     (night.is_over() and Night.add_scene returned _)
@@ -86,7 +86,7 @@ fn play(edit night: Night, keeper: Keeper) {
 
     // A manuscript may be over when it's opened, and can still be revised.
     was_over = night.is_over()
-    goes_on = obey(edit night, keeper, line) catch e {
+    goes_on = obey(edit night, edit keeper, line) catch e {
       Console.print(match e {
         Mistake(mistake) => screen.mistake(mistake)
         Refusal(refusal) => screen.refusal(refusal)
@@ -116,7 +116,7 @@ fn main() -> u8 {
   }
 
   options = cli.read<Options>("stokers") catch e { return cli.report(e) }
-  keeper = Keeper.new(options.keep?.path())
+  var keeper = Keeper.new(options.keep?.path())
   file = options.keep?.text() else ""
   kept = keeper.load() catch e {
     return match e {
@@ -143,7 +143,7 @@ fn main() -> u8 {
     show(screen.resumption(night))
   }
 
-  play(edit night, keeper) catch e { return io.report(1, "stokers: {e}") }
+  play(edit night, edit keeper) catch e { return io.report(1, "stokers: {e}") }
   show(account.account(night))
   0
 }

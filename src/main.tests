@@ -1,4 +1,5 @@
 // These tests run the real main on a simulated machine.
+import tasks
 import server/scenarios {
   CommandResult, becomes_true, main_host, read_file, run_command, start_command, write_file,
 }
@@ -503,5 +504,40 @@ test "a reopened night that ends again prints its account and exits" with scenar
     ending = play_dull_night()
     output = session("--keep dull.txt", "back\ntheft vera\nback\n")
     expect output.count("Took back") == 1 and output.ends_with("sapphire?\n{ending}")
+  })
+}
+
+test "a game doesn't erase what an editor or another game has written" with scenarios {
+  scenarios.run(main, autostart: false, () => {
+    game = start_command("--seed 1 --keep tale.txt")
+    expect becomes_true(1s, () => game.stdout().contains("What happens next?"))
+    theirs = "night 1\nstall: Theirs.\n"
+    if each(false, true) {
+      write_file("tale.txt", theirs)
+    } else {
+      _ = session("--keep tale.txt", "stall: Theirs.\n")
+    }
+
+    game.type_text("stall: Mine.\n")
+    expect game.wait_for_exit(1s) == 1 and not game.stdout().contains("Mine.")
+    expect game.stderr().starts_with("stokers: ") and read_file("tale.txt") == theirs
+  })
+}
+
+test "of two games at once, the file has just the scenes that were shown" with scenarios {
+  scenarios.run(main, autostart: false, () => {
+    if each(false, true) { write_file("tale.txt", "night 1\n") }
+    scenes = ["Rain.", "Snow."]
+    results = simulate(only: [], () => tasks.map_index(2, at => {
+      run_command("--seed 1 --keep tale.txt", input: "stall: {scenes[at]}\n")
+    }))
+
+    kept = read_file("tale.txt") else panic("it was written")
+    expect results.any(result => result.exit_code == 0)
+    for at, result in results {
+      is_kept = kept.contains(scenes[at])
+      expect result.stdout.contains(scenes[at]) == is_kept
+      expect result.exit_code == if is_kept { 0 } else { 1 }
+    }
   })
 }
