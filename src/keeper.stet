@@ -13,7 +13,11 @@ pub fn Keeper.new(take path: Path?) -> Keeper { Keeper { path } }
 // Returns none if the file has no night in it yet.
 pub fn Keeper.load(edit self) -> Night? {
   path = try @path
-  @contents = io.read(path) catch io.Error { reason: :missing, .. } { return none }
+  stat = try io.stat(path)
+
+  // A pipe or a device can't keep a manuscript, and reading one might never end.
+  if stat.kind is not :file { fail io.error(path, :not_file) }
+  @contents = io.read(path)
   night = try manuscript.read(@contents)
 
   // It's better to learn now that the file is read-only than after writing a scene.

@@ -18,7 +18,7 @@ expect_text 'stokers: '
 if grep -qF 'Loose ends' out; then echo 'expected no account'; exit 1; fi
 
 # A whole night. The last line comes after dawn, and isn't read.
-"$PROGRAM" --seed 7 > out <<'NIGHT'
+cat > night.txt <<'NIGHT'
 theft vera
 vow rook nell
 love jude vera
@@ -45,6 +45,7 @@ death rook
 arrest vera jude
 escape vera
 NIGHT
+"$PROGRAM" --seed 7 < night.txt > out
 expect_text '== DAWN'
 cat > expected <<'ENDS'
 #11 Who stole Nell's spyglass?
@@ -64,3 +65,49 @@ done
 expect_text 'scene 2 of 24'
 exec 3>&-
 wait $!
+
+# A game that's killed has kept all that it showed.
+"$PROGRAM" --seed 1 --keep tale.txt < keys > out &
+exec 3> keys
+printf 'THEFT  vera :  Gone!\ndeath vera\nremind 1:\nclue rook\nback\n' >&3
+for _ in $(seq 100); do
+  if grep -qF 'Took back' out; then break; fi
+  sleep 0.1
+done
+expect_text 'Took back 3: clue rook'
+kill -KILL $!
+wait $! 2> /dev/null || true
+exec 3>&-
+printf 'night 1\ntheft vera: Gone!\nremind 1\n' | cmp - tale.txt
+
+# Opening it again doesn't even replace it with a copy.
+ln tale.txt same.txt
+"$PROGRAM" --keep tale.txt < /dev/null > out
+expect_text 'scene 3 of 24'
+[ tale.txt -ef same.txt ] || { echo 'expected the same file'; exit 1; }
+
+# A folder, a pipe or an endless device is no place for a manuscript.
+for place in . keys /dev/zero; do
+  status=0
+  "$PROGRAM" --keep "$place" < /dev/null > out 2>&1 || status=$?
+  [ "$status" -eq 1 ] || { echo "expected exit code 1 for $place, but got $status"; exit 1; }
+  expect_text 'stokers: '
+done
+
+# The largest manuscript has 24 scenes, each of 1,000 characters of four bytes.
+longest=$(printf '🔥%.0s' $(seq 1000))
+head -n 24 night.txt | sed "s/\$/: $longest/" > scenes.txt
+"$PROGRAM" --seed 7 --keep long.txt < scenes.txt > out
+{ echo 'night 7'; cat scenes.txt; } | cmp - long.txt
+sed -n '/^== DAWN/,$p' out > expected
+"$PROGRAM" --keep long.txt < /dev/null | sed -n '/^== DAWN/,$p' | cmp expected -
+echo 'back 1' | "$PROGRAM" --keep long.txt | sed -n 's/^Took back [0-9]*: //p' | cmp scenes.txt -
+echo 'night 7' | cmp - long.txt
+
+# Words of 10 MB are refused, whether they're typed or in the file.
+{ printf 'stall: '; head -c 10000000 /dev/zero | tr '\0' x; echo; } > huge.txt
+"$PROGRAM" < huge.txt > out
+expect_text 'A scene takes up to 1,000 characters'
+cat huge.txt >> long.txt
+if "$PROGRAM" --keep long.txt < /dev/null > out 2>&1; then echo 'expected a refusal'; exit 1; fi
+expect_text 'stokers: long.txt line 2: A scene takes up to 1,000 characters'
