@@ -1,0 +1,157 @@
+// Drawn sittings at the real program, for the rules that revising and keeping must never break.
+import random
+import server/scenarios { becomes_true, power_loss, read_file, run_command, start_command }
+import ./command
+import ./main
+import ./night { Night }
+import ./plot { Event }
+import ./samples { random_event }
+import ./tellers { play }
+
+const prompt = "What happens next?\n"
+
+data Scene { event: Event, line: Text, words: Text }
+
+// The scenes that stand, as a player would note them, and the lines typed in this sitting.
+data Player { seed: Int, scenes: List<Scene> = [], typed: Text = "" }
+
+fn Player.night(self) -> Night {
+  var night = Night.new(@seed)
+  for scene in @scenes { _ = night.tell(scene.event) }
+  night
+}
+
+fn Player.script(self) -> Text {
+  @scenes
+    .map(scene => {
+      if scene.words == "" { "{scene.line}\n" } else { "{scene.line}: {scene.words}\n" }
+    })
+    .join("")
+}
+
+fn draw_words(edit rng: random.Rng) -> Text {
+  "Café: {rng.below(1000)}. ".repeat(rng.below(3) * rng.below(12)).trim()
+}
+
+fn Player.tell(edit self, edit rng: random.Rng) {
+  var night = @night()
+  event = random_event(night.tale, edit rng)
+  _ = night.tell(event)
+  scene = Scene { event, line: command.line_of(night, @scenes.size), words: draw_words(edit rng) }
+  @typed.add("{scene.line.upper_ascii()} :\t{scene.words} \n")
+  @scenes.push(scene)
+}
+
+fn Player.reword(edit self, edit rng: random.Rng) {
+  at = rng.below(@scenes.size + 1)
+  words = draw_words(edit rng)
+  @typed.add("reword {at + 1}: {words}\n")
+  if at < @scenes.size { @scenes[at].words = words }
+}
+
+fn Player.go_back(edit self, edit rng: random.Rng) {
+  count = min(1 + rng.below(3), @scenes.size)
+  @typed.add(if count == 1 { "back\n" } else { "back {@scenes.size - count + 1}\n" })
+  @scenes.truncate(@scenes.size - count)
+}
+
+// Types some lines, of which the last tells a scene.
+fn Player.sit(edit self, edit rng: random.Rng) {
+  @typed = ""
+  if @night().is_over() {
+    @reword(edit rng)
+    @go_back(edit rng)
+  }
+
+  for _ in 0..rng.below(16) {
+    match rng.below(6) {
+      0 => @go_back(edit rng)
+      1 => @reword(edit rng)
+      else => @tell(edit rng)
+    }
+
+    if @night().is_over() { return }
+  }
+
+  @tell(edit rng)
+}
+
+fn output_of(arguments: Str, input: Str) -> Text {
+  result = run_command(arguments, input: input)
+  expect result.exit_code == 0 and result.stderr == ""
+  result.stdout
+}
+
+test "however I got there, the night is that of its scenes told straight through" (seed: u16)
+    with scenarios {
+  scenarios.run(main.main, autostart: false, () => {
+    var player = Player { seed }, rng = random.new(seed)
+    for _ in 0..4 {
+      player.sit(edit rng)
+      revised = output_of("--seed {seed} --keep tale.txt", player.typed + "questions\ntale\n")
+      straight = output_of("--seed {seed}", player.script() + "questions\ntale\n")
+
+      // That's the last scene with its remarks, the gauges, the guesses, the tale and the account.
+      expect revised.ends_with(straight.split_text(prompt)[player.scenes.size..].join(prompt))
+      expect read_file("tale.txt") == "night {seed}\n{player.script()}"
+    }
+  })
+}
+
+// All that's printed for a whole night, but for the scenes' own words there and in the tale.
+fn all_but_the_words(night: Night) -> List<Text> {
+  lines = List.filled_by(night.own_words.size, scene => command.line_of(night, scene))
+  output = output_of("--seed {night.seed}", lines.join("\n"))
+  (turns, some(ending)) = output.cut_text("== Your tale") else panic("there's a tale")
+  var rest: List<Text> = [ending.cut_text("\n\n").1 else panic("the chart follows it")]
+  for turn in turns.split_text(prompt)[1..] {
+    rest.push(turn.cut_text("\n\n").1 else panic("a heading follows each scene"))
+  }
+
+  rest
+}
+
+test "my words change nothing but how their own scene reads" (seed: u16) with scenarios {
+  stock = play(:dabbler, seed)
+  var mine = copy stock, rng = random.new(seed)
+  for scene in 0..stock.own_words.size { mine.reword(scene, draw_words(edit rng)) }
+  scenarios.run(main.main, autostart: false, () => {
+    expect all_but_the_words(mine) == all_but_the_words(stock)
+  })
+}
+
+// `sign` is first shown once the line has been obeyed.
+data Step { line: Text, sign: Text, manuscript: Text }
+
+const steps: List<Step> = [
+  Step { line: "", sign: "scene 1 of 24", manuscript: "night 1\n" },
+  Step { line: "theft vera: Gone!", sign: "Gone!", manuscript: "night 1\ntheft vera: Gone!\n" },
+  Step { line: "reword 1: Lost!", sign: "Lost!", manuscript: "night 1\ntheft vera: Lost!\n" },
+  Step { line: "back", sign: "Took back", manuscript: "night 1\n" },
+]
+
+test "however the game stops, the manuscript is whole and has all that was shown" with scenarios {
+  scenarios.run(main.main, autostart: false, () => {
+    shown = simulate(() => {
+      game = start_command("--seed 1 --keep tale.txt")
+      for step in steps {
+        game.type_text("{step.line}\n")
+        _ = becomes_true(
+          1m,
+          () => game.stdout().contains(step.sign) or game.exit_code() is not none,
+        )
+      }
+
+      game.signal(:kill)
+      steps.count(step => game.stdout().contains(step.sign))
+    })
+
+    power_loss()
+
+    // The next change may have been saved and not yet shown.
+    kept = read_file("tale.txt")
+    expect (if shown == 0 { kept is none } else { kept == steps[shown - 1].manuscript })
+      or (shown < steps.size and kept == steps[shown].manuscript)
+    expect output_of("--keep tale.txt", "stall: Rain.\n").contains("Rain.")
+  })
+}
