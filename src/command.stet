@@ -167,7 +167,10 @@ pub fn ways_to_answer(question: Question) -> List<Text> {
 
 // Reads one of the ways to answer, once any WHO in it has been given a name.
 pub fn event_of(way: Str) -> Event {
-  command = parse(way, []) catch _ { panic("a way to answer has no mistake") }
+  command = parse_with_words(way.words().list(), "", []) catch _ {
+    panic("a way to answer has no mistake")
+  }
+
   :tell(event, _) = command else panic("a way to answer is an event")
   event
 }

@@ -12,6 +12,8 @@ pub fn Keeper.new(take path: Path?) -> Keeper { Keeper { path } }
 
 // Returns none if the file has no night in it yet.
 pub fn Keeper.load(edit self) -> Night? {
+  claim never uses files except [files.read, io.open_to_write]
+
   path = try @path
   stat = try io.stat(path)
 
@@ -27,6 +29,9 @@ pub fn Keeper.load(edit self) -> Night? {
 
 // Whatever stops it, the file has all of the old manuscript or all of the new.
 pub fn Keeper.save(edit self, night: Night) {
+  claim never uses files except [io.update]
+  claim if old @path is none { io.update never called }
+
   path = @path else return
   contents = manuscript.write(night).into_bytes()
   io.update(path, found => {

@@ -23,12 +23,32 @@ Options is cli.Cli { seed as "--seed N", keep as "--keep FILE" }
 
 fn show(page: Page) { Console.print(page.text()) }
 
+spec fn was_saved(night: Night) -> Bool {
+  any Keeper.save(_, saved) returned _ { identical(saved, night) }
+}
+
 // Returns false if the player has quit.
 fn obey(edit night: Night, edit keeper: Keeper, line: [u8]) -> Bool {
   // Only a line that's read as an event or a revision, and isn't refused, changes the night.
-  claim if fails { identical(night, old night) }
-  claim if command.parse returned :tale | :help | :cast | :questions | :blank | :quit {
-    identical(night, old night)
+  claim if fails and Keeper.save never failed {
+    identical(night, old night) and Keeper.save never called
+  }
+
+  claim Night.add_scene called
+    or Night.reword called
+    or Night.take_back called
+    or (identical(night, old night) and Keeper.save never called)
+
+  // Nothing is shown after a change until the night that it left has been saved.
+  claim before show(_) {
+    (after Night.add_scene(changed, _, _) returned _ { was_saved(changed) })
+      and (after Night.reword(changed, _, _) returned _ { was_saved(changed) })
+      and (after Night.take_back(changed, _) returned _ { was_saved(changed) })
+  }
+
+  claim before Night.take_back(_, scene) {
+    last command.parse returned :back(named)
+      and scene == (named else (old night.tale.events.size - 1))
   }
 
   claim before Night.reword(_, scene, typed) {
@@ -80,6 +100,10 @@ fn play(edit night: Night, edit keeper: Keeper) {
       or last io.Reader.read_line returned none
   }
 
+  // A change that couldn't be saved is the last.
+  claim before obey(_, _, _) { Keeper.save never failed }
+  claim if succeeds { Keeper.save never failed }
+
   var input = io.stdin()
   loop {
     line = input.read_line() else return
@@ -114,6 +138,10 @@ fn main() -> u8 {
       identical(told, night) and last show(shown) returned _ and shown == page
     }
   }
+
+  // A manuscript that's refused isn't written.
+  claim before Keeper.save(_, _) { Keeper.load returned _ }
+  claim if result == 2 { Keeper.save never called }
 
   options = cli.read<Options>("stokers") catch e { return cli.report(e) }
   var keeper = Keeper.new(options.keep?.path())

@@ -127,6 +127,20 @@ pub fn Night.tell(edit self, event: Event, own: Words = "") -> List<Question> {
   closed
 }
 
+// Whatever words a night has, and whichever its next scene is given, all else comes out the same.
+pub fn words_change_nothing(night: Night, event: Event, own: Words) -> ProofOnly<Bool> {
+  proved require not night.is_over()
+  claim if succeeds { result }
+
+  var mine = copy night
+  var stock = Night { ..night, own_words: night.own_words.map(_ => "") }
+  closed = mine.tell(event, own)
+  stock_closed = stock.tell(event)
+  proof_only(
+    closed == stock_closed and identical(mine, Night { ..stock, own_words: mine.own_words })
+  )
+}
+
 pub fn Night.reword(edit self, scene: Int, typed: Str) {
   claim (fails NoSuchScene) == (not 0 <= scene < (old @tale).events.size)
   claim if fails { identical(self, old self) }
