@@ -64,5 +64,5 @@
 - A FILE that's missing, or has only blank lines, starts a new night and is written at once. Opening any other doesn't rewrite it. Each change writes all of it afresh, so blank lines and my own spacing last only until then.
 - Lines are read as if typed, `night N` included. Blank lines, Windows line ends and a byte-order mark are allowed, and blank lines count toward a bad line's number.
 - The first bad line gets `stokers: FILE line N: REASON`. For an event, REASON is what typing it would get, or "The night is over." if it comes too late. Any other command is a bad line too. A bad line is reported before a `--seed` that differs.
-- A manuscript that I may not write is refused on opening. If a save fails later, the game stops without showing that change or the account.
+- A FILE that I may not write, or that's a folder, a pipe or a device, is refused on opening. If a save fails later, the game stops without showing that change or the account.
 - A night that ends as I play prints its account and exits. One that's opened when it's over refuses every event until I go back, and prints its account on `quit` or the end of input.

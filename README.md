@@ -3,8 +3,9 @@
 A storytelling game for the terminal. Tell a serial of 24 scenes to four stokers, so that they keep shoveling until dawn. Each line that you type is an event that raises a question, answers some, or keeps one warm. The stokers guess aloud, give up on what's left too long, and nod off. At the end you get your tale, a chart of who leaned in or slept, and your loose ends.
 
     stet build
-    tmp/main             # a random night
-    tmp/main --seed 1    # the same stokers' favorites each time
+    tmp/main                    # a random night
+    tmp/main --seed 1           # the same stokers' favorites each time
+    tmp/main --keep tale.txt    # keep the night in a file, or carry it on
 
 In the game, `help` lists the events, `questions` shows which answers can be told now and each stoker's guess and patience, `cast` lists the people, and `quit` ends the night. Here's a red herring:
 
@@ -21,6 +22,22 @@ Its third scene begins:
 
 Keep about three questions open, give each stoker one about their favorite, and let each ripen for a few scenes. That reaches dawn. To get there with nobody napping, you have to watch the gauges.
 
+## Your own manuscript
+Add a colon and up to 1,000 characters to tell an event in your own words, as in `theft vera: The safe stood open!` The game doesn't read your words. The stokers react as they would to the stock ones, and the rules about wording bind only those.
+
+These take no time:
+- `tale` prints the tale so far.
+- `reword N: WORDS` gives scene N new words, and `reword N` gives it the stock ones.
+- `back` takes back the last scene, and `back N` takes back scene N and all after it.
+
+With `--keep FILE`, each change is in FILE before you see it. Use the option again to carry on, or to revise a night that's over. You can edit the file between games:
+
+    night 1
+    theft vera: The safe stood open!
+    clue rook
+
+A bad line is reported with its number, and the file is left alone. If the file changes while a game has it open, that game stops rather than save over it.
+
 ## What's proved
 The proofs are about events and numbers, and stop where those are turned into words.
 
@@ -30,8 +47,8 @@ The proofs are about events and numbers, and stop where those are turned into wo
 - The tale's list of loose ends has exactly the questions that were raised and not answered afterward, each once. None but a mystery concerns the dead, and none is the courtship of someone who has married.
 
 **Refusals**
-- An event is refused just when it breaks the rules in src/continuity.stet, which cover the dead, the endangered, the married and what was asked already. Any other is added to the end of the tale. The reason for a refusal is always true.
-- A line that's refused, or isn't read as an event, changes nothing.
+- An event is refused just when it breaks the rules in src/continuity.stet, which cover the dead, the endangered, the married and what was asked already. Any other is added to the end of the tale, unless the night is over or its words are refused. The reason for a refusal is always true.
+- A line that's refused, or isn't read as an event, a `reword` or a `back`, changes nothing and saves nothing.
 - An event that answers an open question is never refused as asked already, except for a revenge that would only break a vow.
 
 **Stokers**
@@ -41,19 +58,29 @@ The proofs are about events and numbers, and stop where those are turned into wo
 - A stoker is paid only for a question that they had taken up, only in the scene that closed it, only if they heard that scene, and never twice.
 
 **The night**
-- Steam starts at 8, and changes by the number of stokers awake, less three, within 0 to 8. The night is over just at scene 24 or with no steam, and no scene is told after that. It's won just if there's steam left after scene 24.
-- However the night ends, the last page shown is the account of it, unless the input couldn't be read or the game was stopped, as by Ctrl-C.
+- Steam starts at 8, and changes by the number of stokers awake, less three, within 0 to 8. The night is over just at scene 24 or with no steam, and no scene is added after that unless you go back. It's won just if there's steam left after scene 24.
+- However the night ends, the last page shown is the account of it, unless the input couldn't be read, a save failed or the game was stopped, as by Ctrl-C.
 - Alertness starts at 12, and a scene that's heard moves it by that scene's gain, within 0 to 20. At 0 a stoker sleeps for three scenes, and wakes at 8. A twist wakes every sleeper, and nothing else cuts a nap short.
 - The formulas for a stoker's care, an answer's payoff and a scene's cost are those in NOTES.md. Counting the wait that goes into a payoff, and adding these up into a gain, are only tested.
 
+**Revising and keeping**
+- The words that scenes have been given make no difference to what the next one does to the questions, the stokers or the steam.
+- `reword` changes the words of that one scene, and nothing else.
+- `back` leaves the same night number and just the earlier scenes, each with its words, and a night that isn't over.
+- No scene, `reword` or `back` is shown until the save of the night that it left has succeeded. A save that fails stops the game. Nothing is saved if the manuscript was refused on opening, or if the game exits 2.
+
 ## What's only tested
-- That what a stoker says was in the words that they heard. Remarks on drawn nights are checked against those words, and reminders or answers that sound the same have to lead to the same remarks.
+- That after going back, rewording or reopening, the stokers and all that's printed are as if the scenes had been told straight through. Drawn sittings are compared with straight ones.
+- That your words show only in their own scene, and how they're tidied and limited.
+- What a save puts in the file, that it reads back as the same night, and which lines are bad.
+- That the manuscript survives a kill, a power cut or a failing disk, and that two games don't erase each other's scenes. These are simulated, and a script kills a real game.
+- That what a stoker says was in the stock words of the scenes that they heard. Remarks on drawn nights are checked against those words, and reminders or answers that sound the same have to lead to the same remarks.
 - That a stoker does take up each question that they hear, and is paid for its answer. The proofs say only when they can't be.
 - That a guess which was said aloud stands until its stoker gives another or gives up, and that every twist is shouted.
 - Reading your lines, and all the printed words: that the scenes, gauges, tale, chart, advice, words at dawn and loose ends on the screen match what happened.
-- That no scene moves someone who's in danger, or tells of their danger in passing. Each wording is checked against a list of places, deeds and dangers.
+- That no stock scene moves someone who's in danger, or tells of their danger in passing. Each wording is checked against a list of places, deeds and dangers.
 - That each suggested line is read as an event that answers its question, and is never the revenge that's excepted above. Every suggestion for every question is tried.
-- That a line under "To answer:" is accepted, and one under "Not now:" is refused for the reason shown. On drawn nights, each one is typed in.
+- That a line under "To answer:" is accepted, and one under "Not now:" is refused for the reason shown. On drawn nights, each one is typed in. Neither is shown once the night is over.
 - Each scene's gain, and patience, including that a second betrayal renews nobody's. Whole nights are compared, scene by scene, with a plain model of NOTES.md in src/model.tests.
 - Why the account says that a stoker leaned in or nodded off. The same model gives each reason.
 - Which answer a stoker guesses, and which reason a refusal gives when several are true. These have only examples.
@@ -61,7 +88,7 @@ The proofs are about events and numbers, and stop where those are turned into wo
 - The balance. Scripted tellers who drone, never answer or answer at once lose, and those who weave three questions win.
 
 ## What's checked at run time
-Indexes and arithmetic that aren't proved safe, and a few assumptions, such as that a rescue always ends a danger. One that failed would stop the game with no account. The proofs don't rule that out.
+Indexes and arithmetic that aren't proved safe, and a few assumptions, such as that a rescue always ends a danger, or that the scenes left by `back` can be told again. One that failed would stop the game with no account. The proofs don't rule that out.
 
 ## The code
-In src/, `plot` says what raises and answers a question, `tale` holds the events, `continuity` states which may come next, `guess` and `listener` are a stoker's mind, and `night` plays a turn. `command` reads a line. `prose`, `talk`, `screen` and `account` write the words. NOTES.md has the rules in detail.
+In src/, `plot` says what raises and answers a question, `tale` holds the events, `continuity` states which may come next, `guess` and `listener` are a stoker's mind, and `night` plays a turn or revises one. `command` reads a line, and `words` checks your own. `manuscript` turns a night into text and back, and `keeper` has the file. `prose`, `talk`, `screen` and `account` write the words. NOTES.md has the rules in detail.
