@@ -1,7 +1,7 @@
 # Notes
 
 ## Open questions about the spec
-- What should happen if the manuscript is changed while a game has it open, by an editor or a second game? Today the game exits 1 at its next change, without making it, since saving would erase the other's work.
+- What should `cut` do if a later scene can't be told without that one, as an arrest can't without its theft, or if the steam would then run out before the last scene? Today it's refused, and names the first such scene. Going ahead would either lose more scenes (rule 16), or leave a night that can't be told straight through or opened again (rules 13 and 15).
 
 ## Rules that must always hold
 1. A question closes only when an event really answers it.
@@ -14,11 +14,13 @@
 8. A line that the game suggests for an open question is never refused because something was asked already.
 9. A stoker who sleeps through an answer never learns it. They go on wondering and guessing, until they hear a later event that would have answered the question too. Then they drop it, unpaid.
 10. The night ends when the steam runs out. The tale, the account and the loose ends are still printed, as they are if I quit.
-11. In the stock words, nobody in danger turns up somewhere else, during the night or in the finished tale. There each scene reads as it did when I told it, or as I last reworded it.
+11. In the stock words, nobody in danger turns up somewhere else, during the night or in the finished tale. There each scene reads as it did when I told it, or as I last reworded it, unless a cut has moved it since. Then it keeps my words, or gets the stock ones of its new place.
 12. A line under "To answer:" is accepted if I type it next, with some name for WHO. A line under "Not now:" is refused. Once the night is over, neither is shown, even in the scene that ends it.
-13. However I got there, by going back, rewording or reopening, the night is exactly that of the scenes that now stand, told straight through: tale, gauges, guesses, remarks, question numbers, account and loose ends.
+13. However I got there, by going back, cutting, rewording or reopening, the night is exactly that of the scenes that now stand, told straight through: tale, gauges, guesses, remarks, question numbers, account and loose ends.
 14. My words change nothing but how their own scene reads.
 15. However the game stops, the manuscript is whole, holds every change that I was shown, and can be opened again.
+16. A cut takes out that one scene and no other. The rest keep their order and my words.
+17. A cut that's refused changes nothing, in the game or in the manuscript.
 
 ## Other rules
 - A night has 24 scenes. Steam starts at its maximum of 8, and changes each scene by the number of stokers awake, less three. At 0 the night is lost, even in the last scene.
@@ -55,9 +57,13 @@
 - Words are wrapped by their width on the screen. One that's wider than a row has a row to itself.
 
 ### Revising
-- `reword N` with no WORDS gives the scene the stock words that it would have had when told.
+- `reword N` with no WORDS gives the scene the stock words of the place where it now stands.
 - `back` and `back N` print `Took back N: LINE` for each scene, oldest first and unwrapped, and then the gauges. LINE is as in the manuscript.
-- A `reword` or a `back` that's mistyped, as in `reword 1 Rain.` with no colon, is told how to type it, and changes nothing.
+- `cut N` prints `Cut N: LINE`, unwrapped, and then the gauges, with no remarks. LINE is as `back` would have given it just before.
+- After a cut, questions are numbered in the order that they're now raised. A reminder stays with its question, so its number in the manuscript may change.
+- A cut is refused if the other scenes can't all be told in order. The first that can't is named by the number that it has now: "Without that scene, scene N would be refused: REASON", or "Without that scene, the steam would run out before scene N." Steam that runs out in the last scene doesn't stop a cut.
+- A cut never exits the game, unless it can't be saved. If the night is over afterward, "The night is over. You can go back, reword or quit." stands in place of the gauges, and all goes on as if that night had just been opened.
+- A `reword`, a `back` or a `cut` that's mistyped, as in `reword 1 Rain.` with no colon, is told how to type it, and changes nothing.
 
 ### The manuscript
 - Its first line is `night N`. Then each scene has a line: the event in lower case with single spaces, and `: WORDS` if it has mine.
@@ -65,4 +71,5 @@
 - Lines are read as if typed, `night N` included. Blank lines, Windows line ends and a byte-order mark are allowed, and blank lines count toward a bad line's number.
 - The first bad line gets `stokers: FILE line N: REASON`. For an event, REASON is what typing it would get, or "The night is over." if it comes too late. Any other command is a bad line too. A bad line is reported before a `--seed` that differs.
 - A FILE that I may not write, or that's a folder, a pipe or a device, is refused on opening. If a save fails later, the game stops without showing that change or the account.
-- A night that ends as I play prints its account and exits. One that's opened when it's over refuses every event until I go back, and prints its account on `quit` or the end of input.
+- If an editor or a second game changes FILE while a game has it open, that game exits 1 at its next change, and doesn't save over it.
+- A night that's ended by a scene that I tell prints its account and exits. One that's opened when it's over refuses every event until `back` or `cut` leaves it unfinished, and prints its account on `quit` or the end of input.
