@@ -25,6 +25,9 @@ pub type Night {
 pub data NoSuchScene {}
 pub data TooLate {}
 
+// The first scene that a cut would leave untellable, by its place before the cut.
+pub type Stranded = refused(scene: Int, Refusal) | out_of_steam(scene: Int)
+
 // Each scene was heard as it was told or not at all, and paid only for questions that it closed.
 spec fn is_true_diary(diary: [Entry], events: [Event]) -> Bool {
   diary.size == events.size and every scene, entry in diary {
@@ -170,6 +173,30 @@ pub fn Night.take_back(edit self, scene: Int) {
   for at in 0..scene {
     _ = retold.tell(@tale.events[at], @own_words[at]) catch _ { panic("it was told before") }
     if retold.is_over() { panic("the night went on after this scene") }
+  }
+
+  self = retold
+}
+
+// Takes out just this scene. The others are told afresh, and it's refused unless they all can be.
+pub fn Night.cut(edit self, scene: Int) {
+  spec told = (old @tale).events
+
+  claim (fails NoSuchScene) == (not 0 <= scene < told.size)
+  claim if fails { identical(self, old self) }
+  claim if succeeds {
+    @seed == old @seed
+      and @tale.events == told[..scene] + told[scene + 1..]
+      and @own_words == (old @own_words)[..scene] + (old @own_words)[scene + 1..]
+  }
+
+  var retold = copy self
+  retold.take_back(scene)
+  for at in scene + 1..@tale.events.size {
+    if retold.is_over() { fail Stranded.out_of_steam(at) }
+    _ = retold.tell(@tale.events[at], @own_words[at]) catch refusal {
+      fail Stranded.refused(at, refusal)
+    }
   }
 
   self = retold

@@ -1,6 +1,7 @@
 import random
 import ./screen
 import ./tellers { Teller, play }
+import ./words { Unfit }
 
 test "droning, never answering and answering at once all lose" (seed: u16) {
   for teller in [Teller.droner, Teller.hoarder, Teller.blurter] {
@@ -105,5 +106,71 @@ test "going back to any scene gives the night as it was then" (seed: u16) {
     var shorter = copy night
     shorter.take_back(scene)
     expect shorter == then
+  }
+}
+
+fn night_of(events: [Event]) -> Night {
+  var night = Night.new(1)
+  for event in events { _ = night.tell(event) }
+  night
+}
+
+test "a cut is refused at the first scene that can't do without it" {
+  (events, scene, stranded): (List<Event>, Int, Stranded) = each(
+    ([:theft(:vera), :clue(:rook), :arrest(:rook, :vera)], 0, :refused(1, :no_mystery(:rook))),
+    (
+      [:theft(:vera), :theft(:nell), :remind(:thief(:vera))],
+      0,
+      :refused(2, :not_open(:thief(:vera))),
+    ),
+    ([:peril(:nell), :escape(:nell), :wed(:nell, :jude)], 1, :refused(2, :in_danger(:nell))),
+    (
+      [:betray(:nell, :jude), :vow(:nell, :jude), :betray(:nell, :jude)],
+      1,
+      :refused(2, :already_asked(:grudge(:jude, :nell))),
+    ),
+    ([Event.theft(:vera)] + List.filled(7, Event.stall), 0, :out_of_steam(7)),
+  )
+  var night = night_of(events)
+  expect night.cut(scene) fails Stranded(reason) and reason == stranded
+  expect night == night_of(events)
+}
+
+test "cutting the first betrayal leaves the second to raise the grudge" {
+  var night = night_of([:betray(:nell, :jude), :vow(:nell, :jude), :betray(:nell, :jude)])
+  night.cut(0)
+  expect night.tale.questions() == [:loyalty(:nell, :jude), :grudge(:jude, :nell)]
+}
+
+// A plain model of a cut: a new night, in which every scene but this one is typed in.
+fn told_without(night: Night, skipped: Int) -> Night {
+  var straight = Night.new(night.seed)
+  for at, event in night.tale.events {
+    if at == skipped { continue }
+    _ = straight.add_scene(event, night.own_words[at]) catch e {
+      fail match e {
+        Refusal(refusal) => Stranded.refused(at, refusal)
+        TooLate(_) => Stranded.out_of_steam(at)
+        Unfit(_) => panic("they were accepted before")
+      }
+    }
+  }
+
+  straight
+}
+
+test "cutting any scene gives the others told straight through, if they can be" (seed: u16) {
+  var night = play(:dabbler, seed)
+  for at in 0..night.own_words.size by 2 { night.reword(at, "Scene {at}.") }
+  for scene in 0..night.own_words.size {
+    var shorter = copy night
+    straight = told_without(night, scene) catch stranded {
+      expect shorter.cut(scene) fails Stranded(reason) and reason == stranded
+      expect shorter == night
+      continue
+    }
+
+    shorter.cut(scene)
+    expect shorter == straight
   }
 }
