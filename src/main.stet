@@ -27,7 +27,7 @@ spec fn was_saved(night: Night) -> Bool {
   any Keeper.save(_, saved) returned _ { identical(saved, night) }
 }
 
-// Returns false if the player has quit.
+// Returns false if the player has quit, or has told the scene that ends the night.
 fn obey(edit night: Night, edit keeper: Keeper, line: [u8]) -> Bool {
   // Only a line that's read as an event or a revision, and isn't refused, changes the night.
   claim if fails and Keeper.save never failed {
@@ -56,7 +56,10 @@ fn obey(edit night: Night, edit keeper: Keeper, line: [u8]) -> Bool {
   }
 
   claim Night.add_scene.calls.size <= 1
-  claim if succeeds { result == not command.parse returned :quit }
+  claim if succeeds {
+    result == not (command.parse returned :quit or (Night.add_scene called and night.is_over()))
+  }
+
   claim before Night.add_scene(_, event, typed) {
     last command.parse returned :tell(told, given) and told == event and given == typed
   }
@@ -66,7 +69,8 @@ fn obey(edit night: Night, edit keeper: Keeper, line: [u8]) -> Bool {
       closed = night.add_scene(event, typed)
       keeper.save(night)
       show(screen.scene(night, closed))
-      if not night.is_over() { show(screen.status(night)) }
+      if night.is_over() { return false }
+      show(screen.status(night))
     }
     :reword(scene, typed) => {
       night.reword(scene, typed)
@@ -95,9 +99,7 @@ fn obey(edit night: Night, edit keeper: Keeper, line: [u8]) -> Bool {
 fn play(edit night: Night, edit keeper: Keeper) {
   // It goes on until a scene ends the night, the player quits or the input ends.
   claim if succeeds {
-    (night.is_over() and Night.add_scene returned _)
-      or last obey returned false
-      or last io.Reader.read_line returned none
+    last obey returned false or last io.Reader.read_line returned none
   }
 
   // A change that couldn't be saved is the last.
@@ -107,9 +109,6 @@ fn play(edit night: Night, edit keeper: Keeper) {
   var input = io.stdin()
   loop {
     line = input.read_line() else return
-
-    // A manuscript may be over when it's opened, and can still be revised.
-    was_over = night.is_over()
     goes_on = obey(edit night, edit keeper, line) catch e {
       Console.print(match e {
         Mistake(mistake) => screen.mistake(mistake)
@@ -123,7 +122,7 @@ fn play(edit night: Night, edit keeper: Keeper) {
       true
     }
 
-    if not goes_on or (night.is_over() and not was_over) { return }
+    if not goes_on { return }
   }
 }
 
