@@ -10,6 +10,7 @@ pub type Command =
   | tell(Event, words: Text)
   | reword(scene: Int, words: Text)
   | back(scene: Int?)  // None means the last.
+  | cut(scene: Int)
   | tale
   | help
   | cast
@@ -45,6 +46,7 @@ pub type Mistake =
   | no_such_question
   | reword_usage
   | back_usage
+  | cut_usage
 
 // `questions` has all that were raised, in the order that gives them their numbers.
 pub fn parse(line: [u8], questions: [Question]) -> Command {
@@ -57,6 +59,7 @@ pub fn parse(line: [u8], questions: [Question]) -> Command {
     ["help" | "?", ..] => :help
     ["back"] => :back(none)
     ["back", _, ..] => :back(parse_scene(parts[1..], :back_usage))
+    ["cut", ..] => :cut(parse_scene(parts[1..], :cut_usage))
     ["tale"] => :tale
     ["cast"] => :cast
     ["questions"] => :questions
@@ -70,6 +73,7 @@ fn parse_with_words(head: [Str], words: Str, questions: [Question]) -> Command {
   match head {
     [] => fail Mistake.unknown_verb
     ["reword", ..] => :reword(parse_scene(head[1..], :reword_usage), words)
+    ["cut", ..] => fail Mistake.cut_usage  // As in `cut: 2`.
     [first, ..] => {
       verb = Verb.from_name(first) else fail Mistake.unknown_verb
       :tell(parse_event(verb, head[1..], questions), words)

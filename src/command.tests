@@ -39,6 +39,15 @@ test "back takes a scene's number, or none" {
   expect parse("back {each("0", "-1", "99999999999999999999")}", []) fails NoSuchScene {}
 }
 
+test "cut takes one scene's number" {
+  expect parse(" CUT  3 ", []) == :cut(2)
+  expect parse(
+    each("cut", "cut one", "cut 1 2", "cut 1:", "cut 1: Rain.", "cut: 1", "cut:1"),
+    [],
+  ) fails :cut_usage
+  expect parse("cut {each("0", "-1", "99999999999999999999")}", []) fails NoSuchScene {}
+}
+
 test "every event is spelled as a line that's read as that event" (seed: u16) {
   tale = random_tale(seed, 12)
   questions = tale.questions()

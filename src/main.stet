@@ -7,7 +7,7 @@ import ./account
 import ./command { Mistake }
 import ./keeper { Keeper }
 import ./manuscript { BadLine }
-import ./night { Night, NoSuchScene, TooLate }
+import ./night { Night, NoSuchScene, Stranded, TooLate }
 import ./page { Page }
 import ./screen
 import ./tale { Refusal }
@@ -37,6 +37,7 @@ fn obey(edit night: Night, edit keeper: Keeper, line: [u8]) -> Bool {
   claim Night.add_scene called
     or Night.reword called
     or Night.take_back called
+    or Night.cut called
     or (identical(night, old night) and Keeper.save never called)
 
   // Nothing is shown after a change until the night that it left has been saved.
@@ -85,6 +86,13 @@ fn obey(edit night: Night, edit keeper: Keeper, line: [u8]) -> Bool {
       show(screen.taken_back(longer, scene))
       show(screen.status(night))
     }
+    :cut(scene) => {
+      longer = copy night
+      night.cut(scene)
+      keeper.save(night)
+      show(screen.cut(longer, scene))
+      show(screen.resumption(night))
+    }
     :tale => show(account.tale_so_far(night))
     :help => show(screen.help())
     :cast => show(screen.cast(night))
@@ -115,6 +123,7 @@ fn play(edit night: Night, edit keeper: Keeper) {
         Refusal(refusal) => screen.refusal(refusal)
         Unfit(_) => screen.unfit_words
         NoSuchScene(_) => screen.no_such_scene
+        Stranded(stranded) => screen.stranded(stranded)
         TooLate(_) => screen.night_is_over
         io.Error(error) => fail error
       })

@@ -361,6 +361,59 @@ test "a long scene is taken back on one line" with scenarios {
   expect turn(transcript("{line}\nback 2\nback\n"), 2) == "{no_such_scene}Took back 1: {line}\n"
 }
 
+test "help lists cut" with scenarios { expect transcript("help\n").count("\n  cut N  ") == 2 }
+
+test "a cut takes out one scene, and the next moves up with my words" with scenarios {
+  output = transcript("theft vera\nstall: Fog came in.\nclue rook: A glove.\ncut 2\ntale\n")
+  expect output.split_text("What happens next?\n")[4] == """
+    Cut 2: stall: Fog came in.
+
+    == 10:40 pm, scene 3 of 24. Steam [########] ==================================
+    Dolly (Jude) [####......] half following #1, and will wait 6 scenes
+    Olaf (Vera)  [######....] hooked on #1, and will wait 6 scenes
+    Kwame (Rook) [#####.....] hooked on #1, and will wait 8 scenes
+    Finn (Nell)  [####......] half following #1, and will wait 4 scenes
+      #1 Who stole Vera's sapphire?
+
+    """
+  expect tale_in(output).starts_with(" 1. ") and tale_in(output).ends_with("\n 2. A glove.")
+}
+
+test "a cut renumbers the questions, and its own can be asked again" with scenarios {
+  output = transcript("theft vera\nperil nell\ncut 1\ntheft vera\n")
+  expect turn(output, 3) == "Cut 1: theft vera\n"
+  expect gauges(output, 4).contains("scene 2 of 24") and gauges(output, 4).count("\n  #") == 1
+  expect gauges(output, 4).ends_with("\n  #1 Will Nell survive the gale?\n")
+  expect turn(output, 4).contains("Raised #2 Who stole Vera's sapphire?")
+}
+
+test "a cut undoes the naps that its scene led to" with scenarios {
+  output = transcript("stall\n".repeat(3) + "love jude nell\ncut 1\nquit\n")
+  expect gauges(output, 5).count("asleep") == 4 and gauges(output, 5).contains("Steam [#####...]")
+  expect gauges(output, 6).contains("scene 4 of 24. Steam [########]")
+  expect gauges(output, 6).contains("Dolly (Jude) [###.......] hooked on #1")
+  expect not gauges(output, 6).contains("asleep")
+  expect output.contains("\nScene  1  2  3\n") and not output.contains("Nodded off")
+}
+
+test "a scene that moves up gets the stock words of its new place" with scenarios {
+  expect tale_in(transcript("stall\ntheft vera\ncut 1\ntale\n"))
+    == " 1. In the dead of night a window stood open, and by morning Vera's sapphire\n    was gone."
+}
+
+test "a long scene is cut on one line, and the only scene can go" with scenarios {
+  line = "stall: {"Rain. ".repeat(99)}Rain."
+  output = transcript("{line}\ncut 1\n")
+  expect turn(output, 2) == "Cut 1: {line}\n" and gauges(output, 3) == gauges(output, 1)
+}
+
+test "a cut needs the number of a scene that was told" with scenarios {
+  output = transcript("theft vera\ncut 0\ncut 2\ncut\ncut one\ncut 1 2\n")
+  replies = no_such_scene.repeat(2) + "Type: cut N   (Take out just scene N.)\n".repeat(3)
+  expect turn(output, 2) == replies
+  expect output.replace(replies, "") == transcript("theft vera\n")
+}
+
 test "a game that's killed has kept all that it showed, and can be carried on" with scenarios {
   scenarios.run(main, autostart: false, () => {
     game = start_command("--seed 1 --keep tale.txt")
@@ -436,7 +489,8 @@ test "a change that can't be saved isn't shown" with scenarios {
   scenarios.run(main, autostart: false, () => {
     write_file("tale.txt", "night 1\nstall\n")
     main_host().edit_disk(disk => { disk.free_bytes = 0 })
-    result = run_command("--keep tale.txt", input: each("theft vera", "reword 1: Rain.", "back"))
+    result =
+      run_command("--keep tale.txt", input: each("theft vera", "reword 1: Rain.", "back", "cut 1"))
     expect result.exit_code == 1 and result.stderr.starts_with("stokers: ")
     expect turn(result.stdout, 1) == "" and result.stdout.ends_with("What happens next?\n")
     expect read_file("tale.txt") == "night 1\nstall\n"
@@ -504,6 +558,91 @@ test "a reopened night that ends again prints its account and exits" with scenar
     ending = play_dull_night()
     output = session("--keep dull.txt", "back\ntheft vera\nback\n")
     expect output.count("Took back") == 1 and output.ends_with("sapphire?\n{ending}")
+  })
+}
+
+test "a night that's over can be cut, and the cut is kept before it's shown" with scenarios {
+  scenarios.run(main, autostart: false, () => {
+    write_file("dull.txt", "night 1\n{"stall\n".repeat(5)}theft vera\n")
+    game = start_command("--keep dull.txt")
+    game.type_text("cut 1\n")
+    expect becomes_true(1s, () => game.stdout().contains("What happens next?"))
+    game.signal(:kill)
+    shown = gauges(game.stdout(), 1)
+    expect shown.contains("scene 6 of 24. Steam [##......]") and shown.count("asleep") == 4
+    kept = "night 1\n{"stall\n".repeat(4)}theft vera\n"
+    expect read_file("dull.txt") == kept
+
+    write_file("dull.txt", "{kept}cut 1\n")
+    expect run_command("--keep dull.txt") == CommandResult {
+      exit_code: 1,
+      stderr: "stokers: dull.txt line 7: Only events belong in a manuscript.\n",
+    }
+  })
+}
+
+const ended_by_a_cut = "theft vera\n" + "stall\n".repeat(6) + "cut 1\n"
+
+test "a cut that leaves the night over doesn't exit" with scenarios {
+  output = transcript(ended_by_a_cut + "stall\nquit\n")
+  expect turn(output, 8) == "Cut 1: theft vera\n\n{night_is_over.repeat(2)}"
+  expect output.contains("== ADRIFT") and output.contains("At 12:00 am the needle touches zero")
+  expect output.contains("\nScene  1  2  3  4  5  6\n") and output.ends_with("=\nNone.\n")
+}
+
+test "a night that a cut leaves over goes on as if it had just been opened" with scenarios {
+  input =
+    each("", "reword 1: Rain.\nquestions\nstall\n", "back\nstall\ntale\n", "cut 6\nstall\ntale\n")
+  scenarios.run(main, autostart: false, () => {
+    write_file("opened.txt", "night 1\n{"stall\n".repeat(6)}")
+    opened = session("--keep opened.txt", input)
+    cut = session("--seed 1 --keep cut.txt", ended_by_a_cut + input)
+    expect cut.cut_text(night_is_over).1 == opened.cut_text(night_is_over).1
+    expect read_file("cut.txt") == read_file("opened.txt")
+  })
+}
+
+test "a reminder stays with its question through a cut" with scenarios {
+  scenarios.run(main, autostart: false, () => {
+    write_file(
+      "tale.txt",
+      "night 1\ntheft vera\nperil nell\ntheft jude\nremind 2: Wind.\nremind 3\n",
+    )
+    expect session("--keep tale.txt", "cut 1\n").contains("\nCut 1: theft vera\n")
+    expect read_file("tale.txt") == "night 1\nperil nell\ntheft jude\nremind 1: Wind.\nremind 2\n"
+    expect session("--keep tale.txt", "cut 4\n").contains("\nCut 4: remind 2\n")
+  })
+}
+
+test "a cut that would strand a later scene says so, and changes nothing" with scenarios {
+  not_open = "would be refused: That question isn't open: Who stole Vera's sapphire?"
+  (scenes, reason) = each(
+    ("theft vera\nstall\narrest rook vera\n", "scene 3 {not_open}"),
+    ("theft vera\nperil nell\nremind 1\n", "scene 3 {not_open}"),
+    ("theft vera\n" + "stall\n".repeat(7), "the steam would run out before scene 8."),
+  )
+  scenarios.run(main, autostart: false, () => {
+    // A save would drop the blank line.
+    edited = "night 1\n\n{scenes}"
+    write_file("tale.txt", edited)
+    output = session("--keep tale.txt", "cut 1\nquestions\n")
+    (before, some(after)) =
+      output.cut_text("Without that scene, {reason}\n") else panic("it's refused")
+    expect before + after == session("--keep tale.txt", "questions\n")
+    expect read_file("tale.txt") == edited
+  })
+}
+
+test "a cut doesn't save over what an editor has written" with scenarios {
+  scenarios.run(main, autostart: false, () => {
+    write_file("tale.txt", "night 1\nstall\n")
+    game = start_command("--keep tale.txt")
+    expect becomes_true(1s, () => game.stdout().contains("What happens next?"))
+    theirs = "night 1\nstall: Theirs.\n"
+    write_file("tale.txt", theirs)
+    game.type_text("cut 1\n")
+    expect game.wait_for_exit(1s) == 1 and not game.stdout().contains("Cut 1")
+    expect game.stderr().starts_with("stokers: ") and read_file("tale.txt") == theirs
   })
 }
 

@@ -42,7 +42,18 @@ test "the first bad line gets the reason that typing it would" {
 }
 
 test "no other command belongs in a manuscript" {
-  line = each("help", "cast", "questions", "tale", "quit", "back", "back 0", "reword 1: Rain.")
+  line = each(
+    "help",
+    "cast",
+    "questions",
+    "tale",
+    "quit",
+    "back",
+    "back 0",
+    "reword 1: Rain.",
+    "cut 1",
+    "cut 0",
+  )
   expect read("night 1\nstall\n{line}\n") fails BadLine {
     number: 3,
     reason: "Only events belong in a manuscript.",

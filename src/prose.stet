@@ -3,8 +3,8 @@ import ./cast { Character }
 import ./plot { Answer, Danger, Event, Question }
 
 // How the event is told depends on the questions that it `closed`, and on who was `trapped` in a
-// danger as it began. `scene` picks among wordings, so that a scene reads the same at dawn as when
-// it was told.
+// danger as it began. `scene` picks among wordings, so that a scene reads the same for as long as
+// it keeps its place.
 pub fn narrate(event: Event, closed: [Question], trapped: [Character], scene: Int) -> Text {
   words = deed_of_trapped(event, trapped, scene) else deed(event, danger_in(closed), scene)
   echoes = closed.filter_map(question => echo(event, question))

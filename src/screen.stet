@@ -2,7 +2,7 @@
 import ./cast { Character }
 import ./command { Mistake, Verb }
 import ./listener { Listener, max_alertness }
-import ./night { Night, max_steam, scenes_until_dawn }
+import ./night { Night, Stranded, max_steam, scenes_until_dawn }
 import ./page { Page }
 import ./plot { Question }
 import ./prose
@@ -36,11 +36,12 @@ pub fn help() -> Page {
   }
 
   page.line("To use your own words, add them after a colon, as in: stall: Fog came in.")
-  page.line("These take no time: questions, cast, help, quit, tale, reword, back")
+  page.line("These take no time: questions, cast, help, quit, tale, reword, back, cut")
   page.line("  tale             Read the tale so far.")
   page.line("  reword N: WORDS  Give scene N new words, or with none, the stock ones.")
   page.line("  back             Take back the last scene.")
   page.line("  back N           Take back scene N and all after it.")
+  page.line("  cut N            Take out just scene N, and move the later ones up.")
   page
 }
 
@@ -69,7 +70,7 @@ pub fn cast(night: Night) -> Page {
   page
 }
 
-// Where a night that was kept had got to.
+// Where a night stands once it has been opened or cut, when it may be over.
 pub fn resumption(night: Night) -> Page {
   if not night.is_over() { return status(night) }
   var page = Page.new()
@@ -150,6 +151,13 @@ pub fn taken_back(night: Night, first: Int) -> Page {
   page
 }
 
+// A scene of the night as it was, which isn't wrapped either.
+pub fn cut(night: Night, scene: Int) -> Page {
+  var page = Page.new()
+  page.line("Cut {scene + 1}: {command.line_of(night, scene)}")
+  page
+}
+
 pub const night_is_over = "The night is over. You can go back, reword or quit."
 
 // The clock, the gauges and the open questions, shown before each turn.
@@ -199,6 +207,7 @@ pub fn mistake(mistake: Mistake) -> Text {
     :no_such_question => "No question has that number. Type questions for the list."
     :reword_usage => "Type: reword N: WORDS   (Give scene N new words.)"
     :back_usage => "Type: back, or back N   (Take back the last scene, or all from scene N.)"
+    :cut_usage => "Type: cut N   (Take out just scene N.)"
   }
 }
 
@@ -220,6 +229,14 @@ pub fn refusal(refusal: Refusal) -> Text {
     :no_mystery(suspect) => "There's no open mystery in which {suspect} could be a suspect."
     :not_open(question) => "That question isn't open: {prose.ask(question)}"
     :already_asked(question) => "You've asked that already: {prose.ask(question)}"
+  }
+}
+
+pub fn stranded(stranded: Stranded) -> Text {
+  match stranded {
+    :refused(scene, reason) =>
+      "Without that scene, scene {scene + 1} would be refused: {refusal(reason)}"
+    :out_of_steam(scene) => "Without that scene, the steam would run out before scene {scene + 1}."
   }
 }
 
