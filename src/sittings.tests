@@ -55,18 +55,36 @@ fn Player.go_back(edit self, edit rng: random.Rng) {
   @scenes.truncate(@scenes.size - count)
 }
 
+// It's typed even if it will be refused.
+fn Player.cut(edit self, edit rng: random.Rng) {
+  at = rng.below(@scenes.size + 1)
+  @typed.add("cut {at + 1}\n")
+  if at == @scenes.size { return }
+
+  var night = Night.new(@seed), others = @scenes[..at] + @scenes[at + 1..]
+  for place, edit scene in others {
+    _ = night.add_scene(scene.event, "") catch _ { return }
+    scene.line = command.line_of(night, place)  // A reminder's number may have changed.
+  }
+
+  @scenes = others
+  if night.is_over() { @go_back(edit rng) }
+}
+
 // Types some lines, of which the last tells a scene.
 fn Player.sit(edit self, edit rng: random.Rng) {
   @typed = ""
   if @night().is_over() {
     @reword(edit rng)
+    @cut(edit rng)
     @go_back(edit rng)
   }
 
-  for _ in 0..rng.below(16) {
-    match rng.below(6) {
+  for _ in 0..rng.below(20) {
+    match rng.below(8) {
       0 => @go_back(edit rng)
       1 => @reword(edit rng)
+      2 => @cut(edit rng)
       else => @tell(edit rng)
     }
 
@@ -127,6 +145,8 @@ const steps: List<Step> = [
   Step { line: "", sign: "scene 1 of 24", manuscript: "night 1\n" },
   Step { line: "theft vera: Gone!", sign: "Gone!", manuscript: "night 1\ntheft vera: Gone!\n" },
   Step { line: "reword 1: Lost!", sign: "Lost!", manuscript: "night 1\ntheft vera: Lost!\n" },
+  Step { line: "stall", sign: "scene 3 of 24", manuscript: "night 1\ntheft vera: Lost!\nstall\n" },
+  Step { line: "cut 1", sign: "Cut 1", manuscript: "night 1\nstall\n" },
   Step { line: "back", sign: "Took back", manuscript: "night 1\n" },
 ]
 

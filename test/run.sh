@@ -101,6 +101,23 @@ head -n 24 night.txt | sed "s/\$/: $longest/" > scenes.txt
 { echo 'night 7'; cat scenes.txt; } | cmp - long.txt
 sed -n '/^== DAWN/,$p' out > expected
 "$PROGRAM" --keep long.txt < /dev/null | sed -n '/^== DAWN/,$p' | cmp expected -
+
+# Each of its scenes is cut with all its words, or else the file is left as it was.
+cuts=0
+for scene in $(seq 24); do
+  cp long.txt cut.txt
+  echo "cut $scene" | "$PROGRAM" --keep cut.txt > out
+  if grep -q '^Without that scene, ' out; then
+    cmp long.txt cut.txt
+  else
+    expect_text "Cut $scene: $(sed -n "${scene}p" scenes.txt)"
+    sed "$((scene + 1))d" long.txt | cmp - cut.txt
+    "$PROGRAM" --keep cut.txt < /dev/null > out
+    cuts=$((cuts + 1))
+  fi
+done
+[ "$cuts" -eq 13 ] || { echo "expected 13 scenes that can be cut, but got $cuts"; exit 1; }
+
 echo 'back 1' | "$PROGRAM" --keep long.txt | sed -n 's/^Took back [0-9]*: //p' | cmp scenes.txt -
 echo 'night 7' | cmp - long.txt
 
