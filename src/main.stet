@@ -45,7 +45,14 @@ fn obey(edit night: Night, edit keeper: Keeper, line: [u8]) -> Bool {
     (after Night.add_scene(changed, _, _) returned _ { was_saved(changed) })
       and (after Night.reword(changed, _, _) returned _ { was_saved(changed) })
       and (after Night.take_back(changed, _) returned _ { was_saved(changed) })
+      and (after Night.cut(changed, _) returned _ { was_saved(changed) })
   }
+
+  claim before Night.cut(_, scene) { last command.parse returned :cut(named) and named == scene }
+  claim Night.cut.calls.size <= 1
+
+  // A cut doesn't end the game, even if it leaves the night over.
+  claim if succeeds and Night.cut called { result }
 
   claim before Night.take_back(_, scene) {
     last command.parse returned :back(named)

@@ -1,4 +1,5 @@
 // The whole game: the tale, the crew who hear it, and the steam that they keep up.
+import ./continuity { can_follow, is_true_reason }
 import ./crew
 import ./listener { Entry, Listener }
 import ./plot { Event, Question }
@@ -168,14 +169,7 @@ pub fn Night.take_back(edit self, scene: Int) {
       and not @is_over()
   }
 
-  if not 0 <= scene < @tale.events.size { fail NoSuchScene {} }
-  var retold = Night.new(@seed)
-  for at in 0..scene {
-    _ = retold.tell(@tale.events[at], @own_words[at]) catch _ { panic("it was told before") }
-    if retold.is_over() { panic("the night went on after this scene") }
-  }
-
-  self = retold
+  self = @as_it_was_before(scene)
 }
 
 // Takes out just this scene. The others are told afresh, and it's refused unless they all can be.
@@ -190,8 +184,14 @@ pub fn Night.cut(edit self, scene: Int) {
       and @own_words == (old @own_words)[..scene] + (old @own_words)[scene + 1..]
   }
 
-  var retold = copy self
-  retold.take_back(scene)
+  // A refusal names a later scene, and what it says would be so without the one that's cut.
+  claim if fails Stranded(:refused(later, reason)) {
+    scene < later < told.size
+      and not can_follow(told[..scene] + told[scene + 1..later], told[later])
+      and is_true_reason(told[..scene] + told[scene + 1..later], told[later], reason)
+  }
+
+  var retold = @as_it_was_before(scene)
   for at in scene + 1..@tale.events.size {
     if retold.is_over() { fail Stranded.out_of_steam(at) }
     _ = retold.tell(@tale.events[at], @own_words[at]) catch refusal {
@@ -200,6 +200,17 @@ pub fn Night.cut(edit self, scene: Int) {
   }
 
   self = retold
+}
+
+fn Night.as_it_was_before(self, scene: Int) -> Night {
+  if not 0 <= scene < @tale.events.size { fail NoSuchScene {} }
+  var retold = Night.new(@seed)
+  for at in 0..scene {
+    _ = retold.tell(@tale.events[at], @own_words[at]) catch _ { panic("it was told before") }
+    if retold.is_over() { panic("the night went on after this scene") }
+  }
+
+  retold
 }
 
 fn attend(edit listeners: List<Listener>, event: Event, raised: Question?, closed: [Question]) {
