@@ -29,6 +29,9 @@ These take no time:
 - `tale` prints the tale so far.
 - `reword N: WORDS` gives scene N new words, and `reword N` gives it the stock ones.
 - `back` takes back the last scene, and `back N` takes back scene N and all after it.
+- `cut N` takes out just scene N. The later ones move up and keep your words, and the questions are numbered afresh.
+
+A cut is refused if a later scene needs that one, as an arrest needs its theft, or if the steam would run out before your last scene. The game names the scene that's in the way, which you can cut first. If a cut leaves the night over, you can still revise it, and `quit` prints the account.
 
 With `--keep FILE`, each change is in FILE before you see it. Use the option again to carry on, or to revise a night that's over. You can edit the file between games:
 
@@ -48,7 +51,7 @@ The proofs are about events and numbers, and stop where those are turned into wo
 
 **Refusals**
 - An event is refused just when it breaks the rules in src/continuity.stet, which cover the dead, the endangered, the married and what was asked already. Any other is added to the end of the tale, unless the night is over or its words are refused. The reason for a refusal is always true.
-- A line that's refused, or isn't read as an event, a `reword` or a `back`, changes nothing and saves nothing.
+- A line that's refused, or isn't read as an event, a `reword`, a `back` or a `cut`, changes nothing and saves nothing.
 - An event that answers an open question is never refused as asked already, except for a revenge that would only break a vow.
 
 **Stokers**
@@ -58,7 +61,7 @@ The proofs are about events and numbers, and stop where those are turned into wo
 - A stoker is paid only for a question that they had taken up, only in the scene that closed it, only if they heard that scene, and never twice.
 
 **The night**
-- Steam starts at 8, and changes by the number of stokers awake, less three, within 0 to 8. The night is over just at scene 24 or with no steam, and no scene is added after that unless you go back. It's won just if there's steam left after scene 24.
+- Steam starts at 8, and changes by the number of stokers awake, less three, within 0 to 8. The night is over just at scene 24 or with no steam, and no scene is added after that unless you go back or cut one. It's won just if there's steam left after scene 24.
 - However the night ends, the last page shown is the account of it, unless the input couldn't be read, a save failed or the game was stopped, as by Ctrl-C.
 - Alertness starts at 12, and a scene that's heard moves it by that scene's gain, within 0 to 20. At 0 a stoker sleeps for three scenes, and wakes at 8. A twist wakes every sleeper, and nothing else cuts a nap short.
 - The formulas for a stoker's care, an answer's payoff and a scene's cost are those in NOTES.md. Counting the wait that goes into a payoff, and adding these up into a gain, are only tested.
@@ -67,10 +70,13 @@ The proofs are about events and numbers, and stop where those are turned into wo
 - The words that scenes have been given make no difference to what the next one does to the questions, the stokers or the steam.
 - `reword` changes the words of that one scene, and nothing else.
 - `back` leaves the same night number and just the earlier scenes, each with its words, and a night that isn't over.
-- No scene, `reword` or `back` is shown until the save of the night that it left has succeeded. A save that fails stops the game. Nothing is saved if the manuscript was refused on opening, or if the game exits 2.
+- `cut` leaves the same night number and all the other scenes, in order and each with your words. Once it's saved, the game goes on, even if the night is over.
+- When a cut is refused because a later scene would be, that scene really would break the rules without it, and the reason is true.
+- No scene, `reword`, `back` or `cut` is shown until the save of the night that it left has succeeded. A save that fails stops the game. Nothing is saved if the manuscript was refused on opening, or if the game exits 2.
 
 ## What's only tested
-- That after going back, rewording or reopening, the stokers and all that's printed are as if the scenes had been told straight through. Drawn sittings are compared with straight ones.
+- That after going back, cutting, rewording or reopening, the stokers and all that's printed are as if the scenes had been told straight through. Drawn sittings are compared with straight ones.
+- That a cut is refused for lack of steam only if it would run out early, and that a refusal names the first scene in the way. Every scene of drawn nights is cut, and compared with telling the others straight through.
 - That your words show only in their own scene, and how they're tidied and limited.
 - What a save puts in the file, that it reads back as the same night, and which lines are bad.
 - That the manuscript survives a kill, a power cut or a failing disk, and that two games don't erase each other's scenes. These are simulated, and a script kills a real game.
@@ -88,7 +94,7 @@ The proofs are about events and numbers, and stop where those are turned into wo
 - The balance. Scripted tellers who drone, never answer or answer at once lose, and those who weave three questions win.
 
 ## What's checked at run time
-Indexes and arithmetic that aren't proved safe, and a few assumptions, such as that a rescue always ends a danger, or that the scenes left by `back` can be told again. One that failed would stop the game with no account. The proofs don't rule that out.
+Indexes and arithmetic that aren't proved safe, and a few assumptions, such as that a rescue always ends a danger, or that the scenes before a `back` or a `cut` can be told again. One that failed would stop the game with no account. The proofs don't rule that out.
 
 ## The code
 In src/, `plot` says what raises and answers a question, `tale` holds the events, `continuity` states which may come next, `guess` and `listener` are a stoker's mind, and `night` plays a turn or revises one. `command` reads a line, and `words` checks your own. `manuscript` turns a night into text and back, and `keeper` has the file. `prose`, `talk`, `screen` and `account` write the words. NOTES.md has the rules in detail.
