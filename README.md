@@ -42,37 +42,42 @@ With `--keep FILE`, each change is in FILE before you see it. Use the option aga
 A bad line is reported with its number, and the file is left alone. If the file changes while a game has it open, that game stops rather than save over it.
 
 ## What's proved
-The proofs are about events and numbers, and stop where those are turned into words.
+The proofs are about events and numbers, and stop where those are turned into words. That your line is understood and carried out, and that the screen matches what happened, are only tested.
+
+The rules for steam, alertness and sleep are proved for each scene as it's told. That `back`, `cut` or reopening leaves those just as a straight telling would is only tested.
 
 **Questions**
-- Each question is posed by just one event. It's raised only once, and closes only once. A couple's marriage is asked about only one way round.
-- A scene closes exactly the open questions that its event answers. A mystery is answered only by naming the culprit in that mystery. Any other question gets a yes just when the thing asked about happens, and a no just when a death or a choice rules it out. No later scene contradicts a no, except that a vow's breaker may still come to the rescue.
-- The tale's list of loose ends has exactly the questions that were raised and not answered afterward, each once. None but a mystery concerns the dead, and none is the courtship of someone who has married.
+- Each question has just one event that can raise it. It's raised only once, and closes only once. "Will A marry B?" and "Will B marry A?" are never both asked.
+- A scene closes exactly the open questions that its event answers. A mystery is answered only by naming the culprit in that mystery. Any other question gets a yes just when the thing asked about happens, and a no just when a death or a choice rules it out.
+- No later scene contradicts a no, except that someone who broke a vow may still come to the rescue.
+- The tale's list of loose ends has exactly the questions that were raised and not answered afterward, each once. Only a mystery can stay open about someone who's dead, and no courtship stays open for someone who has married.
 
 **Refusals**
 - An event is refused just when it breaks the rules in src/continuity.stet, which cover the dead, the endangered, the married and what was asked already. Any other is added to the end of the tale, unless the night is over or its words are refused. The reason for a refusal is always true.
 - A line that's refused, or isn't read as an event, a `reword`, a `back` or a `cut`, changes nothing and saves nothing.
-- An event that answers an open question is never refused as asked already, except for a revenge that would only break a vow.
+- An event that answers an open question is never refused as asked already, except for a revenge whose only answer would be to break a vow.
 
 **Stokers**
-- A stoker hears a scene just when they were awake as it began. A guess depends only on their taste and the scenes that they heard. The reason that it cites is one of those scenes, and it never names someone whose death they heard.
-- A remark is worded only from scenes that the stoker heard, questions that they heard asked or answered, and their own guess or their agreement with another's. A question is worded with its avenger or its theft only for a stoker who heard the revenge or the arrest.
-- A stoker takes up a question only on hearing it raised, or a reminder of it, and takes it as settled only on hearing an event that answers it. So for one who sleeps through the answer, it stays unsettled until they hear another event that would have answered it.
-- A stoker is paid only for a question that they had taken up, only in the scene that closed it, only if they heard that scene, and never twice.
+- A stoker hears a scene just when they were awake as it began.
+- A guess depends only on the stoker's taste and the scenes that they heard, and any reason for it is one of those scenes. In a mystery, they never suspect someone whose death they heard.
+- A stoker's remarks draw only on scenes that they heard, and on questions that they heard asked or answered. What they predict is their own guess. They ask about a trap or a hanging in the words that name its avenger or its theft only if they heard the revenge or the arrest.
+- A stoker starts wondering about a question only on hearing it raised, or a reminder of it. They take it as settled only on hearing an event that answers it, so an answer that they slept through doesn't settle it for them.
+- An answer pays off for a stoker, by making them more alert, only if they were wondering about the question and heard the scene that closed it. It pays only in that scene, and never twice.
 
 **The night**
 - Steam starts at 8, and changes by the number of stokers awake, less three, within 0 to 8. The night is over just at scene 24 or with no steam, and no scene is added after that unless you go back or cut one. It's won just if there's steam left after scene 24.
-- However the night ends, the last page shown is the account of it, unless the input couldn't be read, a save failed or the game was stopped, as by Ctrl-C.
-- Alertness starts at 12, and a scene that's heard moves it by that scene's gain, within 0 to 20. At 0 a stoker sleeps for three scenes, and wakes at 8. A twist wakes every sleeper, and nothing else cuts a nap short.
-- The formulas for a stoker's care, an answer's payoff and a scene's cost are those in NOTES.md. Counting the wait that goes into a payoff, and adding these up into a gain, are only tested.
+- Once play has begun, the last page shown is the account of the night, unless the input couldn't be read, a save failed or the game was stopped, as by Ctrl-C.
+- Alertness starts at 12, and stays within 0 to 20. A scene that's heard moves it by that scene's gain, which is what the scene gives less what it costs. At 0 a stoker sleeps for three scenes, and wakes at 8. A twist wakes every sleeper, and nothing else cuts a nap short.
+- Three parts of a gain follow NOTES.md: how much a stoker cares about a question, what an answer pays, and the cost that grows as the night wears on. The rest is only tested: how long a stoker has waited, when they give up, the costs of giving up, too many questions or boredom, and the sum.
 
 **Revising and keeping**
-- The words that scenes have been given make no difference to what the next one does to the questions, the stokers or the steam.
+- Your own words make no difference to what a scene does to the questions, the stokers or the steam.
 - `reword` changes the words of that one scene, and nothing else.
-- `back` leaves the same night number and just the earlier scenes, each with its words, and a night that isn't over.
-- `cut` leaves the same night number and all the other scenes, in order and each with your words. Once it's saved, the game goes on, even if the night is over.
-- When a cut is refused because a later scene would be, that scene really would break the rules without it, and the reason is true.
-- No scene, `reword`, `back` or `cut` is shown until the save of the night that it left has succeeded. A save that fails stops the game. Nothing is saved if the manuscript was refused on opening, or if the game exits 2.
+- `back` leaves the same night number and just the earlier scenes, each with your words. The night is never over afterward.
+- A `cut` that isn't refused leaves the same night number and all the other scenes, in order and each with your words. Once it's saved, the game goes on, even if the night is over.
+- If a cut is refused because a later scene needs that one, the later scene really would break the rules without it, and the reason given is true.
+- With `--keep`, a scene, a `reword`, a `back` or a `cut` is shown only after its save has reported success, and a save that reports failure stops the game. That a save really writes the file, or else reports failure, is only tested.
+- Nothing is saved if the manuscript was refused on opening, or if the game exits 2 for a bad option or the wrong `--seed`.
 
 ## What's only tested
 - That after going back, cutting, rewording or reopening, the stokers and all that's printed are as if the scenes had been told straight through. Drawn sittings are compared with straight ones.
