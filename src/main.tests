@@ -324,6 +324,21 @@ test "a scene gets new words, or the stock ones that it would have had" with sce
   expect output.contains("scene 5 of 24") and not output.contains("scene 6 of 24")
 }
 
+test "a reword first prints any words of mine that it drops or changes" with scenarios {
+  output = transcript(
+    "stall: Fog came in.\nreword 1\nreword 1: Hail.\nreword 1: Sleet.\nreword 1: Sleet.\n"
+  )
+  expect turn(output, 2) == """
+    Was 1: stall: Fog came in.
+     1. It rained in Gullhaven. It was, on the whole, a wet sort of rain.
+     1. Hail.
+    Was 1: stall: Hail.
+     1. Sleet.
+     1. Sleet.
+
+    """
+}
+
 test "a reword that's refused leaves the scene's words" with scenarios {
   (line, reply) = each(
     ("reword 1: \u{1b}", unfit),
