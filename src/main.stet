@@ -27,6 +27,16 @@ spec fn was_saved(night: Night) -> Bool {
   any Keeper.save(_, saved) returned _ { identical(saved, night) }
 }
 
+// A page was shown that has the line for this scene of the night.
+spec fn was_given_back(night: Night, scene: Int) -> Bool {
+  (any screen.taken_back(from, first) returned page {
+    identical(from, night) and first <= scene and show(page) called
+  })
+    or (any screen.cut(from, at) returned page {
+      identical(from, night) and at == scene and show(page) called
+    })
+}
+
 // Returns false if the player has quit, or has told the scene that ends the night.
 fn obey(edit night: Night, edit keeper: Keeper, line: [u8]) -> Bool {
   // Only a line that's read as an event or a revision, and isn't refused, changes the night.
@@ -46,6 +56,13 @@ fn obey(edit night: Night, edit keeper: Keeper, line: [u8]) -> Bool {
       and (after Night.reword(changed, _, _) returned _ { was_saved(changed) })
       and (after Night.take_back(changed, _) returned _ { was_saved(changed) })
       and (after Night.cut(changed, _) returned _ { was_saved(changed) })
+  }
+
+  // No line takes away any of the player's words without showing them.
+  claim if succeeds {
+    every scene, own in (old night).own_words {
+      own == "" or night.own_words.has(own) or was_given_back(old night, scene)
+    }
   }
 
   claim before Night.cut(_, scene) { last command.parse returned :cut(named) and named == scene }

@@ -12,8 +12,17 @@ const prompt = "What happens next?\n"
 
 data Scene { event: Event, line: Text, words: Text }
 
-// The scenes that stand, as a player would note them, and the lines typed in this sitting.
-data Player { seed: Int, scenes: List<Scene> = [], typed: Text = "" }
+fn Scene.in_full(self) -> Text {
+  if @words == "" { @line } else { "{@line}: {@words}" }
+}
+
+// The scenes that stand, as a player would note them.
+data Player {
+  seed: Int,
+  scenes: List<Scene> = [],
+  typed: Text = "",     // The lines typed in this sitting.
+  returned: Text = "",  // The lines in which it should give back what they took away.
+}
 
 fn Player.night(self) -> Night {
   var night = Night.new(@seed)
@@ -21,13 +30,7 @@ fn Player.night(self) -> Night {
   night
 }
 
-fn Player.script(self) -> Text {
-  @scenes
-    .map(scene => {
-      if scene.words == "" { "{scene.line}\n" } else { "{scene.line}: {scene.words}\n" }
-    })
-    .join("")
-}
+fn Player.script(self) -> Text { @scenes.map(scene => "{scene.in_full()}\n").join("") }
 
 fn draw_words(edit rng: random.Rng) -> Text {
   "Café: {rng.below(1000)}. ".repeat(rng.below(3) * rng.below(12)).trim()
@@ -44,14 +47,25 @@ fn Player.tell(edit self, edit rng: random.Rng) {
 
 fn Player.reword(edit self, edit rng: random.Rng) {
   at = rng.below(@scenes.size + 1)
-  words = draw_words(edit rng)
-  @typed.add("reword {at + 1}: {words}\n")
-  if at < @scenes.size { @scenes[at].words = words }
+  keeps_words = at < @scenes.size and rng.below(4) == 0
+  words = if keeps_words { copy @scenes[at].words } else { draw_words(edit rng) }
+  @typed.add("reword {at + 1}: {words.replace(" ", " \t")}\n")
+  if at == @scenes.size { return }
+
+  if @scenes[at].words != "" and @scenes[at].words != words {
+    @returned.add("Was {at + 1}: {@scenes[at].in_full()}\n")
+  }
+
+  @scenes[at].words = words
 }
 
 fn Player.go_back(edit self, edit rng: random.Rng) {
   count = min(1 + rng.below(3), @scenes.size)
   @typed.add(if count == 1 { "back\n" } else { "back {@scenes.size - count + 1}\n" })
+  for at in @scenes.size - count..@scenes.size {
+    @returned.add("Took back {at + 1}: {@scenes[at].in_full()}\n")
+  }
+
   @scenes.truncate(@scenes.size - count)
 }
 
@@ -67,6 +81,7 @@ fn Player.cut(edit self, edit rng: random.Rng) {
     scene.line = command.line_of(night, place)  // A reminder's number may have changed.
   }
 
+  @returned.add("Cut {at + 1}: {@scenes[at].in_full()}\n")
   @scenes = others
   if night.is_over() { @go_back(edit rng) }
 }
@@ -74,6 +89,7 @@ fn Player.cut(edit self, edit rng: random.Rng) {
 // Types some lines, of which the last tells a scene.
 fn Player.sit(edit self, edit rng: random.Rng) {
   @typed = ""
+  @returned = ""
   if @night().is_over() {
     @reword(edit rng)
     @cut(edit rng)
@@ -112,6 +128,22 @@ test "however I got there, the night is that of its scenes told straight through
       // That's the last scene with its remarks, the gauges, the guesses, the tale and the account.
       expect revised.ends_with(straight.split_text(prompt)[player.scenes.size..].join(prompt))
       expect read_file("tale.txt") == "night {seed}\n{player.script()}"
+    }
+  })
+}
+
+test "whatever I take away is printed as a line that I can type back in" (seed: u16)
+    with scenarios {
+  scenarios.run(main.main, autostart: false, () => {
+    var player = Player { seed }, rng = random.new(seed)
+    for _ in 0..4 {
+      player.sit(edit rng)
+      output = output_of("--seed {seed} --keep tale.txt", player.typed)
+      returned = output.lines().filter(line => {
+        ["Was ", "Took back ", "Cut "].any(lead => line.starts_with(lead))
+      })
+
+      expect returned.map(line => "{line}\n").join("") == player.returned
     }
   })
 }
