@@ -21,6 +21,7 @@
 15. However the game stops, the manuscript is whole, holds every change that I was shown, and can be opened again.
 16. A cut takes out that one scene and no other. The rest keep their order and my words.
 17. A cut that's refused changes nothing, in the game or in the manuscript.
+18. No `back`, `cut` or `reword` takes away words of mine without printing them. They're printed once the change is saved (rule 15), so a game that's killed between the two doesn't print them.
 
 ## Other rules
 - A night has 24 scenes. Steam starts at its maximum of 8, and changes each scene by the number of stokers awake, less three. At 0 the night is lost, even in the last scene.
@@ -58,6 +59,7 @@
 
 ### Revising
 - `reword N` with no WORDS gives the scene the stock words of the place where it now stands.
+- A `reword` that drops or changes words of mine first prints `Was N: LINE`, unwrapped. LINE is as `back` would have given it. Words that are the same once they've been tidied haven't changed.
 - `back` and `back N` print `Took back N: LINE` for each scene, oldest first and unwrapped, and then the gauges. LINE is as in the manuscript.
 - `cut N` prints `Cut N: LINE`, unwrapped, and then the gauges, with no remarks. LINE is as `back` would have given it just before.
 - After a cut, questions are numbered in the order that they're now raised. A reminder stays with its question, so its number in the manuscript may change.

@@ -31,6 +31,8 @@ These take no time:
 - `back` takes back the last scene, and `back N` takes back scene N and all after it.
 - `cut N` takes out just scene N. The later ones move up and keep your words, and the questions are numbered afresh.
 
+Each of those three prints any words of yours that it takes away, in a line that you can type back in, as in `Was 1: stall: Fog came in.`
+
 A cut is refused if a later scene needs that one, as an arrest needs its theft, or if the steam would run out before your last scene. The game names the scene that's in the way, which you can cut first. If a cut leaves the night over, you can still revise it, and `quit` prints the account.
 
 With `--keep FILE`, each change is in FILE before you see it. Use the option again to carry on, or to revise a night that's over. You can edit the file between games:
@@ -75,6 +77,7 @@ The rules for steam, alertness and sleep are proved for each scene as it's told.
 - `reword` changes the words of that one scene, and nothing else.
 - `back` leaves the same night number and just the earlier scenes, each with your words. The night is never over afterward.
 - A `cut` that isn't refused leaves the same night number and all the other scenes, in order and each with your words. Once it's saved, the game goes on, even if the night is over.
+- If a line takes words of yours out of the tale, it shows the `Was`, `Took back` or `Cut` page for their scene as it stood, unless the save fails or the game is stopped first. That the page has your words on it is only tested.
 - If a cut is refused because a later scene needs that one, the later scene really would break the rules without it, and the reason given is true.
 - With `--keep`, a scene, a `reword`, a `back` or a `cut` is shown only after its save has reported success, and a save that reports failure stops the game. That a save really writes the file, or else reports failure, is only tested.
 - Nothing is saved if the manuscript was refused on opening, or if the game exits 2 for a bad option or the wrong `--seed`.
@@ -82,6 +85,7 @@ The rules for steam, alertness and sleep are proved for each scene as it's told.
 ## What's only tested
 - That after going back, cutting, rewording or reopening, the stokers and all that's printed are as if the scenes had been told straight through. Drawn sittings are compared with straight ones.
 - That a cut is refused for lack of steam only if it would run out early, and that a refusal names the first scene in the way. Every scene of drawn nights is cut, and compared with telling the others straight through.
+- What `reword`, `back` and `cut` print of the scenes that they change. Drawn sittings check each line.
 - That your words show only in their own scene, and how they're tidied and limited.
 - What a save puts in the file, that it reads back as the same night, and which lines are bad.
 - That the manuscript survives a kill, a power cut or a failing disk, and that two games don't erase each other's scenes. These are simulated, and a script kills a real game.

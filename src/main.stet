@@ -35,6 +35,9 @@ spec fn was_given_back(night: Night, scene: Int) -> Bool {
     or (any screen.cut(from, at) returned page {
       identical(from, night) and at == scene and show(page) called
     })
+    or (any screen.was(from, at) returned page {
+      identical(from, night) and at == scene and show(page) called
+    })
 }
 
 // Returns false if the player has quit, or has told the scene that ends the night.
@@ -98,8 +101,11 @@ fn obey(edit night: Night, edit keeper: Keeper, line: [u8]) -> Bool {
       show(screen.status(night))
     }
     :reword(scene, typed) => {
+      earlier = copy night
       night.reword(scene, typed)
       keeper.save(night)
+      own = earlier.own_words[scene]
+      if not own.is_empty() and own != night.own_words[scene] { show(screen.was(earlier, scene)) }
       show(account.excerpt(night, scene))
     }
     :back(named) => {

@@ -315,12 +315,12 @@ test "a scene gets new words, or the stock ones that it would have had" with sce
     "peril nell\nvow nell moss: She swore it to the wind.\nescape nell\n"
       + "reword 1: The rail gave way.\nreword 2\ntale\nstall\n"
   )
-  reworded = " 1. The rail gave way.\n"
-    + " 2. Nell made a vow, and meant every word: no harm would take Moss while Nell\n"
+  first = " 1. The rail gave way.\n"
+  second = " 2. Nell made a vow, and meant every word: no harm would take Moss while Nell\n"
     + "    had breath.\n"
-  expect turn(output, 4) == reworded
+  expect turn(output, 4) == "{first}Was 2: vow nell moss: She swore it to the wind.\n{second}"
   expect tale_in(output)
-    == reworded + " 3. No help came. So Nell fought her way to safety alone, an inch at a time."
+    == "{first}{second} 3. No help came. So Nell fought her way to safety alone, an inch at a time."
   expect output.contains("scene 5 of 24") and not output.contains("scene 6 of 24")
 }
 

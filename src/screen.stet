@@ -158,6 +158,13 @@ pub fn cut(night: Night, scene: Int) -> Page {
   page
 }
 
+// The same, for a scene that has since been reworded.
+pub fn was(night: Night, scene: Int) -> Page {
+  var page = Page.new()
+  page.line("Was {scene + 1}: {command.line_of(night, scene)}")
+  page
+}
+
 pub const night_is_over = "The night is over. You can go back, reword or quit."
 
 // The clock, the gauges and the open questions, shown before each turn.

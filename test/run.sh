@@ -118,6 +118,11 @@ for scene in $(seq 24); do
 done
 [ "$cuts" -eq 13 ] || { echo "expected 13 scenes that can be cut, but got $cuts"; exit 1; }
 
+# Rewording each of them gives all its words back.
+cp long.txt stock.txt
+seq 24 | sed 's/^/reword /' | "$PROGRAM" --keep stock.txt | sed -n 's/^Was [0-9]*: //p' | cmp scenes.txt -
+{ echo 'night 7'; head -n 24 night.txt; } | cmp - stock.txt
+
 echo 'back 1' | "$PROGRAM" --keep long.txt | sed -n 's/^Took back [0-9]*: //p' | cmp scenes.txt -
 echo 'night 7' | cmp - long.txt
 
