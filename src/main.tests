@@ -218,6 +218,24 @@ test "Rook is suspected and loved without leaving his cell" with scenarios {
   expect ["cell", "hang"].filter(danger => (clue + love).contains(danger)) == []
 }
 
+test "the blast that kills Rook doesn't go off under Moss" with scenarios {
+  output = transcript(
+    "betray rook vera\nbetray moss nell\nrevenge vera rook\nrevenge nell moss\n"
+      + "death rook\nremind 4\n"
+  )
+  expect telling(output, 3)
+    == "Vera had not forgotten. Vera lured Rook into the powder store, lit a long fuse and turned the key."
+  expect telling(output, 5)
+    == "The blast was heard in three counties, and that was the end of Rook."
+  for words in [telling(output, 4), telling(output, 6)] {
+    expect ["powder", "fuse", "blast"].filter(thing => words.contains(thing)) == []
+    expect words.contains("Moss") and words.contains("the crypt")
+  }
+
+  expect not telling(output, 6).contains("Nell")
+  expect output.contains("Raised #4 Will Moss get out of Nell's trap?\n")
+}
+
 test "a rescue isn't offered until there's someone to rescue" with scenarios {
   output = transcript("vow nell moss\nperil moss\nquestions\n")
   expect turn(output, 1).ends_with("""
