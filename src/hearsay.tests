@@ -9,7 +9,11 @@ import ./tellers { Teller, play }
 // A stoker may use the words on the left only of people who were in a scene with one on the right.
 const tellings: List<(Text, List<Text>)> = [
   ("trap", ["lured"]),
+  ("ice house", ["ice house"]),
   ("powder store", ["powder store"]),
+  ("sawmill", ["sawmill"]),
+  ("crypt", ["crypt"]),
+  ("bear pit", ["bear pit"]),
   ("hanging", ["sentenced to hang", "gallows", "hangman"]),
   ("arrest", ["constables", "was seized"]),
   ("vow", ["vow", "no harm", "shilling", "had kept"]),
@@ -21,8 +25,11 @@ const tellings: List<(Text, List<Text>)> = [
   ("falling for", ["fish market", "letters", "One dance", "find it out", "was love"]),
   ("selling", ["guineas", "forged", "in court", "to a lie"]),
   ("revenge on", ["guineas", "forged", "in court", "to a lie", "knife", "about revenge", "lured"]),
-  ("saving", ["with a rope", "fish cart", "broke down"]),
-  ("death", ["perished", "They hanged", "blast"]),
+  (
+    "saving",
+    ["with a rope", "fish cart", "an axe", "broke down", "cut Nell", "a pick", "a ladder"],
+  ),
+  ("death", ["perished", "They hanged", "to death", "blast", "died"]),
   ("clue against", ["slept in", "glove", "red mud", "changed the subject", "button", "initials"]),
 ]
 

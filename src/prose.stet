@@ -29,7 +29,7 @@ pub fn ask(question: Question) -> Text {
 pub fn ask_as_reminded(question: Question) -> Text {
   match question {
     :survival(who, :gallows(_)) => "Will {who} escape hanging?"
-    :survival(who, :trap(_)) => "Will {who} get out of the powder store?"
+    :survival(who, :trap(_)) => "Will {who} get out of {trap(who).place}?"
     else => ask(question)
   }
 }
@@ -143,7 +143,7 @@ fn deed(event: Event, danger: Danger?, scene: Int) -> Text {
       "{beloved} heard {suitor} out to the end, and then said, quite gently, \"Never.\"",
       "{suitor}'s ring came back from {beloved} by the morning post, with postage due.",
     ])
-    :revenge(avenger, target) => "{avenger} had not forgotten. {avenger} lured {target} into the powder store, lit a long fuse and turned the key."
+    :revenge(avenger, target) => "{avenger} had not forgotten. {avenger} lured {target} into {trap(target).place}, {trap(target).setting}."
     :forgive(wronged, traitor) => pick(scene, [
       "{wronged} looked a long while at the pistol, dropped it in the harbor, and forgave {traitor}.",
       "{traitor} waited for the blow. What came from {wronged} was a pardon, and half a loaf.",
@@ -244,7 +244,7 @@ fn reminder(question: Question) -> Text {
     :survival(who, :mishap) => "Meanwhile, in {mishap_name(who)}, {who}'s strength was failing."
     :survival(who, :gallows(_)) =>
       "From {who.his} cell, {who} could hear the hangman testing the rope."
-    :survival(who, :trap(_)) => "In the powder store, {who} watched the fuse grow shorter."
+    :survival(who, :trap(_)) => "In {trap(who).place}, {trap(who).ordeal}."
     :loyalty(maker, ward) =>
       "{maker} lay awake, saying over the vow to save {ward}. It sounded heavier now."
     :courtship(suitor, beloved) =>
@@ -270,12 +270,61 @@ table mishap(who: Character) -> Str {
   :jude => "Jude went into the old tin mine to try the echo, and the roof came down behind him."
 }
 
+// `setting` is what the avenger does, and `rescue` is what the hero does.
+data Trap { place: Str, setting: Str, ordeal: Str, rescue: Str, escape: Str, death: Str }
+
+// Each has a trap of their own, so that what happens in one can't touch anyone else.
+fn trap(victim: Character) -> Trap {
+  match victim {
+    :vera => Trap {
+      place: "the ice house",
+      setting: "shot the bolt and left her to the frost",
+      ordeal: "Vera could no longer feel her hands for the cold",
+      rescue: "took an axe to the ice house, and carried Vera out, blue with cold",
+      escape: "Vera worked back the bolt with a hatpin, and swept out of the ice house.",
+      death: "When they opened the ice house, Vera was sitting very straight, frozen to death.",
+    }
+    :rook => Trap {
+      place: "the powder store",
+      setting: "lit a long fuse and turned the key",
+      ordeal: "Rook watched the fuse grow shorter",
+      rescue: "broke down the door and dragged Rook clear, as the powder store went up",
+      escape: "With an inch of fuse left, Rook spat on it, and left by the coal chute.",
+      death: "The blast was heard in three counties, and that was the end of Rook.",
+    }
+    :nell => Trap {
+      place: "the sawmill",
+      setting: "lashed her to a log and set the blade turning",
+      ordeal: "Nell's log crept another foot toward the blade",
+      rescue: "burst into the sawmill and cut Nell loose, a hand's breadth from the blade",
+      escape: "Nell let the blade bite through her bonds, and walked out of the sawmill.",
+      death: "Nobody came to stop the sawmill, and Nell died under its blade.",
+    }
+    :moss => Trap {
+      place: "the crypt",
+      setting: "and bricked up the only way out",
+      ordeal: "Moss found the air growing thin",
+      rescue: "swung a pick at the crypt wall, and pulled Moss out through the bricks",
+      escape: "Moss scraped away the wet mortar with a lancet, and crawled out of the crypt.",
+      death: "The air in the crypt gave out, and Moss died among his old patients.",
+    }
+    :jude => Trap {
+      place: "the bear pit",
+      setting: "woke the bear and drew up the ladder",
+      ordeal: "Jude saw that the beast's chain was working loose",
+      rescue: "let a ladder down into the bear pit, and had Jude out as the chain snapped",
+      escape: "Jude hummed the beast to sleep, and climbed its chain out of the bear pit.",
+      death: "The chain snapped, and Jude died in the bear pit.",
+    }
+  }
+}
+
 fn rescue(hero: Character, saved: Character, danger: Danger) -> Text {
   match danger {
     :mishap => "Out of the dark came {hero} with a rope, and in the very last minute hauled {saved} to safety."
     :gallows(_) =>
       "{hero} drove a fish cart through the crowd, and snatched {saved} from under the noose."
-    :trap(_) => "{hero} broke down the door and dragged {saved} clear, as the powder store went up."
+    :trap(_) => "{hero} {trap(saved).rescue}."
   }
 }
 
@@ -283,7 +332,7 @@ fn escape(who: Character, danger: Danger) -> Text {
   match danger {
     :mishap => "No help came. So {who} fought {who.his} way to safety alone, an inch at a time."
     :gallows(_) => "When they came to hang {who}, they found a bent spoon and a hole in the wall."
-    :trap(_) => "With an inch of fuse left, {who} spat on it, and left by the coal chute."
+    :trap(_) => trap(who).escape
   }
 }
 
@@ -292,6 +341,6 @@ fn death(who: Character, danger: Danger) -> Text {
     :mishap => "Help came an hour too late. {who} had perished in {mishap_name(who)}."
     :gallows(_) =>
       "No pardon came. They hanged {who} at sunrise, and the town kept its shutters closed."
-    :trap(_) => "The blast was heard in three counties, and that was the end of {who}."
+    :trap(_) => trap(who).death
   }
 }

@@ -14,8 +14,9 @@ const places = "bed court door fair gate grave harbor home inn market quay room 
 const deeds = "boots broke came dance dropped gave heard knife lay letters looked pistol ring said "
   + "sharpened stood walked went wrote"
 
-const dangers = "blaze cave cell danger fire fuse gale gallows hang hanging hangman mine noose "
-  + "peril powder prison quicksand rail rope sands smoke tide tower trap trapped"
+const dangers = "bear blade blaze cave cell crypt danger fire fuse gale gallows hang hanging "
+  + "hangman ice mine noose peril pit powder prison quicksand rail rope sands sawmill smoke tide "
+  + "tower trap trapped"
 
 fn unsuitable_in(sentence: Str) -> List<Text> {
   plain = sentence.replace("went unsettled", "").lower_ascii()  // It's said of a score.
