@@ -218,6 +218,16 @@ test "Rook is suspected and loved without leaving his cell" with scenarios {
   expect ["cell", "hang"].filter(danger => (clue + love).contains(danger)) == []
 }
 
+test "a second betrayal isn't the first over again" with scenarios {
+  stalls = each(0..=2)
+  output = transcript(
+    "betray nell jude\nforgive jude nell\nvow nell jude\n{"stall\n".repeat(stalls)}betray nell jude\n"
+  )
+  second = telling(output, 4 + stalls)
+  expect telling(output, 1).starts_with("For forty guineas, Nell told the magistrate every secret")
+  expect not second.contains("guineas") and second.ends_with(". So much for Nell's vow.")
+}
+
 test "the blast that kills Rook doesn't go off under Moss" with scenarios {
   output = transcript(
     "betray rook vera\nbetray moss nell\nrevenge vera rook\nrevenge nell moss\n"
