@@ -1,6 +1,11 @@
 // The words of the tale itself.
 import ./cast { Character }
 import ./plot { Answer, Danger, Event, Question }
+import ./tale { Tale }
+
+pub fn stock_words(tale: Tale, scene: Int) -> Text {
+  narrate(tale.events[scene], tale.closed_in(scene), tale.trapped_in(scene), scene)
+}
 
 // How the event is told depends on the questions that it `closed`, and on who was `trapped` in a
 // danger as it began. `scene` picks among wordings, so that a scene reads the same for as long as

@@ -135,9 +135,7 @@ pub fn scene(night: Night, closed: [Question]) -> Page {
 // How a scene reads: in the player's words if it has them, and otherwise in the stock ones.
 pub fn wording(night: Night, scene: Int) -> Text {
   own = night.own_words[scene]
-  if not own.is_empty() { return own }
-  tale = night.tale
-  prose.narrate(tale.events[scene], tale.closed_in(scene), tale.trapped_in(scene), scene)
+  if own.is_empty() { prose.stock_words(night.tale, scene) } else { own }
 }
 
 // The scenes from `first` on, of the night as it was. They aren't wrapped, so they can be typed
