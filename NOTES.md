@@ -28,6 +28,7 @@
 - One event can answer several questions, and a first betrayal, an arrest or a revenge raises a new one too.
 - An event that would ask a question a second time is refused. The exception is `betray A B` while A's vow to B is open, which answers the vow with a no and pays as any answer does. It's still refused while A is in danger.
 - That second betrayal raises nothing. An open grudge keeps its number and each stoker's patience, and an answered one stays answered. A stoker who slept through the first betrayal learns of the grudge only from a reminder.
+- In the stock words, it's a different deed from the first. The deeds are selling secrets, forgery and perjury, however they're worded. It has the usual one of its place, or the next if that would be a repeat, even when the first is told in my own words (rule 14).
 - Each betrayal that a stoker hears counts toward their guesses, the second as much as the first.
 - A death answers no to every vow, courtship and grudge that the dead one is part of, but solves no mystery. The dead can't act or be found guilty, so a mystery can outlive all its suspects.
 - Only someone in danger can die. They can't rescue, betray, marry, take revenge, be unmasked or meet a second danger until theirs is settled. They can still vow, love, spurn and forgive.

@@ -95,6 +95,7 @@ The rules for steam, alertness and sleep are proved for each scene as it's told.
 - Reading your lines, and all the printed words: that the scenes, gauges, tale, chart, advice, words at dawn and loose ends on the screen match what happened.
 - That no stock scene moves someone who's in danger, or tells of their danger in passing. Each wording is checked against a list of places, deeds and dangers.
 - That no two people share a trap. Every scene about one is tried, for each victim and each avenger.
+- That two betrayals of one person by another are different deeds. Each pair of wordings is tried, in and out of danger.
 - That each suggested line is read as an event that answers its question, and is never the revenge that's excepted above. Every suggestion for every question is tried.
 - That a line under "To answer:" is accepted, and one under "Not now:" is refused for the reason shown. On drawn nights, each one is typed in. Neither is shown once the night is over.
 - Each scene's gain, and patience, including that a second betrayal renews nobody's. Whole nights are compared, scene by scene, with a plain model of NOTES.md in src/model.tests.

@@ -137,7 +137,7 @@ test "the account matches what was seen during the night" (teller: Teller, seed:
     }
 
     closed = night.tell(event)
-    told.add(" {scene + 1}. {prose.narrate(event, closed, night.tale.trapped_in(scene), scene)}")
+    told.add(" {scene + 1}. {prose.stock_words(night.tale, scene)}")
     open.retain(question => not closed.has(question))
     if event.poses() is some(question) and not asked.has(question) {
       asked.add(question)

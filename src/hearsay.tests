@@ -59,8 +59,8 @@ type Hearing { night: Night, heard: List<List<Text>> = [[], [], [], []] }
 fn Hearing.tell(edit self, event: Event) -> List<Text> {
   was_awake = @night.listeners.map(listener => listener.is_awake())
   scene = @night.tale.events.size
-  closed = @night.tell(event)
-  words = prose.narrate(event, closed, @night.tale.trapped_in(scene), scene)
+  _ = @night.tell(event)
+  words = prose.stock_words(@night.tale, scene)
   remarks = talk.remarks(@night.listeners)
   for at, listener in @night.listeners {
     if was_awake[at] { @heard[at].push(words) }

@@ -3,15 +3,35 @@ import ./cast { Character }
 import ./plot { Answer, Danger, Event, Question }
 import ./tale { Tale }
 
+pub type Treachery = secrets | forgery | perjury
+
+data Betrayal { treachery: Treachery, words: Text }
+
 pub fn stock_words(tale: Tale, scene: Int) -> Text {
-  narrate(tale.events[scene], tale.closed_in(scene), tale.trapped_in(scene), scene)
+  done = earlier_treachery(tale, scene)
+  narrate(tale.events[scene], tale.closed_in(scene), tale.trapped_in(scene), scene, done)
+}
+
+// What the traitor in this scene did to the same person before. There's never a third time, since
+// a second has to break a vow, and that's made only once.
+pub fn earlier_treachery(tale: Tale, scene: Int) -> Treachery? {
+  :betray(traitor, wronged) = tale.events[scene] else return none
+  first = try tale.events[..scene].find(:betray(traitor, wronged))
+  betrayal(traitor, wronged, tale.trapped_in(first), first, none).treachery
 }
 
 // How the event is told depends on the questions that it `closed`, and on who was `trapped` in a
 // danger as it began. `scene` picks among wordings, so that a scene reads the same for as long as
-// it keeps its place.
-pub fn narrate(event: Event, closed: [Question], trapped: [Character], scene: Int) -> Text {
-  words = deed_of_trapped(event, trapped, scene) else deed(event, danger_in(closed), scene)
+// it keeps its place. A betrayal doesn't repeat what was `done` before.
+pub fn narrate(
+  event: Event,
+  closed: [Question],
+  trapped: [Character],
+  scene: Int,
+  done: Treachery? = none,
+) -> Text {
+  words =
+    deed_of_trapped(event, trapped, scene) else deed(event, danger_in(closed), trapped, scene, done)
   echoes = closed.filter_map(question => echo(event, question))
   ([words] + echoes).join(" ")
 }
@@ -101,7 +121,7 @@ fn danger_in(closed: [Question]) -> Danger? {
   none
 }
 
-fn deed(event: Event, danger: Danger?, scene: Int) -> Text {
+fn deed(event: Event, danger: Danger?, trapped: [Character], scene: Int, done: Treachery?) -> Text {
   match event {
     :theft(victim) => pick(scene, [
       "In the dead of night a window stood open, and by morning {belonging(victim)} was gone.",
@@ -124,11 +144,7 @@ fn deed(event: Event, danger: Danger?, scene: Int) -> Text {
       "{suitor} wrote {beloved} eleven letters, and burned ten.",
       "One dance with {beloved} at the herring fair, and {suitor} could neither eat nor sleep.",
     ])
-    :betray(traitor, wronged) => pick(scene, [
-      "For forty guineas, {traitor} told the magistrate every secret {wronged} had. {wronged} learned who had talked, and went very quiet.",
-      "{traitor} forged {wronged}'s name to a ruinous debt. {wronged} knew the handwriting.",
-      "{traitor} stood up in court and swore to a lie, and it cost {wronged} {wronged.his} good name.",
-    ])
+    :betray(traitor, wronged) => betrayal(traitor, wronged, trapped, scene, done).words
     :arrest(thief, victim) => pick(scene, [
       "Under {thief}'s floorboards the constables found {belonging(victim)}. {thief} confessed, and was sentenced to hang.",
       "{thief} was seized at the pawnshop door with {belonging(victim)} in a sack. The carpenters began on a gallows.",
@@ -191,10 +207,6 @@ fn deed_of_trapped(event: Event, trapped: [Character], scene: Int) -> Text? {
       "Of all the moments to find it out, {suitor} was in love with {beloved}.",
       "{suitor} thought of {beloved}'s laugh, and knew all at once that it was love.",
     ])
-    :betray(traitor, wronged) if is_either_trapped => pick(scene, [
-      "For forty guineas, {traitor} sold every secret {wronged} had.",
-      "{traitor} put {traitor.his} oath to a lie, and it cost {wronged} {wronged.his} good name.",
-    ])
     :unmask(who, followed) if is_either_trapped =>
       "At last the mask slipped. The stranger who had haunted {followed} was {who}!"
     :spurn(beloved, suitor) if is_either_trapped => pick(scene, [
@@ -210,10 +222,50 @@ fn deed_of_trapped(event: Event, trapped: [Character], scene: Int) -> Text? {
       "A stray handkerchief raised some eyebrows. It bore {suspect}'s initials.",
     ])
 
-    // A theft or an arrest names its victim only as an owner. Any other event takes people who are
-    // free, or settles the danger.
+    // A theft or an arrest names its victim only as an owner, and `betrayal` has its own words for
+    // the trapped. Any other event takes people who are free, or settles the danger.
     else => none
   }
+}
+
+// The scene's usual betrayal, or the next if that one was `done` before.
+fn betrayal(
+  traitor: Character,
+  wronged: Character,
+  trapped: [Character],
+  scene: Int,
+  done: Treachery?,
+) -> Betrayal {
+  choices: List<Betrayal> = if trapped.has(traitor) or trapped.has(wronged) {
+    [
+      Betrayal {
+        treachery: :secrets,
+        words: "For forty guineas, {traitor} sold every secret {wronged} had.",
+      },
+      Betrayal {
+        treachery: :perjury,
+        words: "{traitor} put {traitor.his} oath to a lie, and it cost {wronged} {wronged.his} good name.",
+      },
+    ]
+  } else {
+    [
+      Betrayal {
+        treachery: :secrets,
+        words: "For forty guineas, {traitor} told the magistrate every secret {wronged} had. {wronged} learned who had talked, and went very quiet.",
+      },
+      Betrayal {
+        treachery: :forgery,
+        words: "{traitor} forged {wronged}'s name to a ruinous debt. {wronged} knew the handwriting.",
+      },
+      Betrayal {
+        treachery: :perjury,
+        words: "{traitor} stood up in court and swore to a lie, and it cost {wronged} {wronged.his} good name.",
+      },
+    ]
+  }
+
+  usual = choices[scene % choices.size]
+  if usual.treachery == done { choices[(scene + 1) % choices.size] } else { usual }
 }
 
 fn reminder_of_trapped(question: Question) -> Text? {

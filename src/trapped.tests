@@ -46,7 +46,8 @@ fn Reading.tell(edit self, event: Event) {
   stuck = @trapped.filter(who => not (event is :remind(:survival(one, _)) and one == who))
   if event is :peril(who) | :arrest(who, _) | :revenge(_, who) { @trapped.push(who) }
 
-  usual = prose.narrate(event, closed, [], scene)
+  done = prose.earlier_treachery(@night.tale, scene)
+  usual = prose.narrate(event, closed, [], scene, done)
   expect Character.all.all(who => words.contains(who.title) or not names(usual, who))
   if not stuck.any(who => names(usual, who)) {
     expect words == usual
@@ -54,7 +55,8 @@ fn Reading.tell(edit self, event: Event) {
   }
 
   // The usual words for a deed are written for the free, so none of them may be about the trapped.
-  deed = prose.narrate(event, closed.filter(question => question.genre() == :danger), [], scene)
+  deed =
+    prose.narrate(event, closed.filter(question => question.genre() == :danger), [], scene, done)
   for sentence in words.split_in(ascii_set(".!")) {
     if deed.contains(sentence.trim()) {
       expect not stuck.any(who => names(sentence, who))
