@@ -181,6 +181,33 @@ test "a night that's lost still gives the tale, the account and the loose ends" 
   expect ending.ends_with("=\n#1 Who stole Vera's sapphire?\n")
 }
 
+// What the account says of each stoker's guesses.
+fn tallies(output: Str) -> List<Text> {
+  output.lines()
+    .filter_map(line => line.cut_text(", who cared about ").1?.cut_text(", ").1)
+    .map(tally => Text(tally))
+}
+
+test "a guess at a question that was given up on isn't scored" with scenarios {
+  output = transcript(
+    "theft vera\nclue rook\nperil nell\nvow jude nell\nremind 2\nremind 3\nclue moss\nclue moss\n"
+      + "arrest rook vera\nquit\n"
+  )
+  unsettled = "had no guess settled."
+  expect tallies(output) == [unsettled, unsettled, "guessed 0 of 1 right.", unsettled]
+}
+
+test "it's scored again once the question is renewed" with scenarios {
+  (reminders, tally) = each(
+    ("", "guessed 1 of 1 right."),
+    ("remind 2\n", "had no guess settled."),
+    ("remind 2\nremind 1\n", "guessed 1 of 1 right."),
+  )
+  opening = "theft vera\nlove jude nell\nperil nell\nvow rook nell\n"
+  expect transcript("{opening}{reminders}arrest rook vera\nquit\n")
+    .contains("\nFinn, who cared about Nell, {tally}\n")
+}
+
 test "refused lines between the scenes leave the night as it would have been" with scenarios {
   refused = "dance\ntheft ahab\nvow vera\nremind 99\nvow vera vera\ntheft vera\nescape jude\n"
   plain = transcript(fourteen_scenes)
