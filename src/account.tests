@@ -167,6 +167,50 @@ test "the account matches what was seen during the night" (teller: Teller, seed:
   expect listed.join("\n") == open.map(question => prose.ask(question)).join("\n")
 }
 
+// The guess that `questions` shows beside a stoker's name, if there is one.
+fn guess_shown(listing: Str, heading: Str, stoker: Str) -> Text? {
+  below = listing.cut_text("{heading}\n").1 else panic("an open question is listed")
+  row = below.cut_text("  {stoker} ").1 else panic("each stoker has a row")
+  Text(try row.cut('\n').0.cut_text(", and guesses: ").1)
+}
+
+test "a guess is scored just if its stoker heard the answer, and it was on show until then" (
+  seed: u16,
+) {
+  for teller in [Teller.blurter, :rambler, :weaver, :dabbler] {
+    var night = Night.new(seed), settled = [0; 4], right = [0; 4]
+    for event in play(teller, seed).tale.events {
+      listing = screen.questions(night).text()
+      was_awake = night.listeners.map(listener => listener.is_awake())
+      closed = night.tell(event)
+      for at, listener in night.listeners {
+        if not was_awake[at] { continue }
+        for question in closed {
+          heading = screen.numbered(night.tale, question)
+          shown = guess_shown(listing, heading, listener.taste.stoker.title) else continue
+          settled[at] += 1
+          if screen.scene(night, closed).text().contains("Answered {heading} {shown}") {
+            right[at] += 1
+          }
+        }
+      }
+    }
+
+    text = account(night).text()
+    for at, listener in night.listeners {
+      tally = if settled[at] == 0 {
+        "had no guess settled"
+      } else {
+        "guessed {right[at]} of {settled[at]} right"
+      }
+
+      expect text.contains(
+        "\n{listener.taste.stoker}, who cared about {listener.taste.favorite}, {tally}.\n"
+      )
+    }
+  }
+}
+
 // A few words from each piece of advice that the latest scene gives grounds for.
 fn deserved_advice(night: Night) -> List<Text> {
   tale = night.tale
