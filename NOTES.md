@@ -22,6 +22,7 @@
 16. A cut takes out that one scene and no other. The rest keep their order and my words.
 17. A cut that's refused changes nothing, in the game or in the manuscript.
 18. No `back`, `cut` or `reword` takes away words of mine without printing them. They're printed once the change is saved (rule 15), so a game that's killed between the two doesn't print them.
+19. The account scores a guess just when the stoker heard the answer, and `questions` would have shown that guess right before it. So a question that they had given up on is left out, unless it was renewed.
 
 ## Other rules
 - A night has 24 scenes. Steam starts at its maximum of 8, and changes each scene by the number of stokers awake, less three. At 0 the night is lost, even in the last scene.

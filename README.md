@@ -99,6 +99,7 @@ The rules for steam, alertness and sleep are proved for each scene as it's told.
 - That each suggested line is read as an event that answers its question, and is never the revenge that's excepted above. Every suggestion for every question is tried.
 - That a line under "To answer:" is accepted, and one under "Not now:" is refused for the reason shown. On drawn nights, each one is typed in. Neither is shown once the night is over.
 - Each scene's gain, and patience, including that a second betrayal renews nobody's. Whole nights are compared, scene by scene, with a plain model of NOTES.md in src/model.tests.
+- Which guesses the account scores, and how. On drawn nights, each tally is compared with what `questions` showed before each answer.
 - Why the account says that a stoker leaned in or nodded off. The same model gives each reason.
 - Which answer a stoker guesses, and which reason a refusal gives when several are true. These have only examples.
 - The exit codes.

@@ -90,20 +90,12 @@ fn mark(entry: Entry) -> Str {
 }
 
 fn add_listener(edit page: Page, listener: Listener) {
-  guessed =
-    listener.diary.flat_map(entry => entry.payoffs).filter(payoff => payoff.guess is not none)
-  right = listener.diary.sum(entry => {
-    entry.payoffs.count(
-      payoff => payoff.guess is some(made)
-        and entry.heard?.answer_to(payoff.question) == made.answer
-    )
-  })
-
+  scores = listener.diary.flat_map(entry => scores_in(entry))
   page.line()
-  tally = if guessed.is_empty() {
+  tally = if scores.is_empty() {
     "had no guess settled"
   } else {
-    "guessed {right} of {guessed.size} right"
+    "guessed {scores.count(is_right => is_right)} of {scores.size} right"
   }
 
   page.line("{listener.taste.stoker}, who cared about {listener.taste.favorite}, {tally}.")
@@ -112,6 +104,14 @@ fn add_listener(edit page: Page, listener: Listener) {
       page.paragraph(text, lead: "{scene + 1}. ".pad_start(6))
     }
   }
+}
+
+// Whether each guess that the scene settled was right. One at a question that they had given up on
+// is left out, since the player couldn't see it.
+fn scores_in(entry: Entry) -> List<Bool> {
+  entry.payoffs.filter(payoff => payoff.verdict != :too_late).filter_map(payoff => {
+    payoff.guess.map(made => entry.heard?.answer_to(payoff.question) == made.answer)
+  })
 }
 
 fn turning_point(entry: Entry) -> Text? {
