@@ -208,6 +208,14 @@ test "it's scored again once the question is renewed" with scenarios {
     .contains("\nFinn, who cared about Nell, {tally}\n")
 }
 
+test "Finn doesn't boast of a guess that he kept to himself, though it's scored" with scenarios {
+  output = transcript("theft vera\nlove jude nell\nremind 2\narrest rook vera\nquit\n")
+  expect turn(output, 4).contains("\n- Olaf: \"Ha. Pay up.\"\n")
+  expect turn(output, 4).contains("\n- Finn: \"Yes! I thought so!\" Then: ")
+  expect tallies(output)[1] == "guessed 1 of 1 right."
+    and tallies(output)[3] == "guessed 1 of 1 right."
+}
+
 test "refused lines between the scenes leave the night as it would have been" with scenarios {
   refused = "dance\ntheft ahab\nvow vera\nremind 99\nvow vera vera\ntheft vera\nescape jude\n"
   plain = transcript(fourteen_scenes)
