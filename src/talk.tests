@@ -151,6 +151,52 @@ test "a stoker's guess at a question that they follow is the last that they said
   }
 }
 
+// Cheers that claim only to have thought of the answer. Any other is taken for a boast.
+const modest_cheers: List<Text> = [
+  "I knew it!",
+  "There! I had a feeling.",
+  "My heart told me so.",
+  "Thought as much.",
+  "Ha. No surprise to me.",
+  "As I expected.",
+  "Just as I reasoned.",
+  "It all fits.",
+  "Precisely so.",
+  "Saw it coming!",
+  "Yes! I thought so!",
+  "I'm good at this!",
+]
+
+test "a stoker boasts only of the answer that they last gave aloud" (seed: u16) {
+  for teller in [Teller.rambler, :weaver, :dabbler] {
+    var night = Night.new(seed), spoken = List<Spoken>()
+    for scene, event in play(teller, seed).tale.events {
+      _ = night.tell(event)
+      for listener in night.listeners {
+        stoker = listener.taste.stoker
+        entry = listener.diary[scene]
+        best =
+          entry.payoffs.max_by(payoff => (payoff.verdict == :twist, payoff.thrill)) else continue
+        is_subdued = entry.reactions.has(:nods_off) or event == :death(listener.taste.favorite)
+        if best.verdict != :called_it or is_subdued { continue }
+
+        said = remarks(night.listeners)
+        line = said.first_where(line => line.starts_with(stoker.title)) else panic("they cheer")
+        is_boast = not modest_cheers.has(line.split('"').list()[1])
+        latest = spoken.last_where(one => one.stoker == stoker and one.question == best.question)
+        has_said_so = latest?.answer == event.answer_to(best.question)
+        expect has_said_so or not is_boast
+
+        // Olaf never misses a chance. But after a nap, he may have meant a danger that was over.
+        has_napped = listener.diary.any(earlier => earlier.heard is none)
+        if stoker == :olaf and not has_napped { expect is_boast == has_said_so }
+      }
+
+      spoken.extend(guesses_aloud(night.listeners))
+    }
+  }
+}
+
 test "stokers who share a guess don't repeat it" {
   var night = Night.new(1)
   for event in [Event.vow(:rook, :nell), :peril(:nell)] { _ = night.tell(event) }
