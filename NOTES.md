@@ -45,6 +45,7 @@
 - Giving up on a question costs 2, and so does following more than four. Scenery, or a scene with nothing to wait for, costs 1.
 - At 0 alertness a stoker sleeps through three scenes, and wakes at 8. A reminder tells them of a question that they slept through.
 - A stoker says aloud only the most pressing thing on their mind, and may keep a first guess to themselves. But they always say so when they change their guess at a question that they follow, and they guess again when one that they had given up on is renewed.
+- A stoker claims to have said, called or bet on an answer only if their last spoken guess at that question, or agreement with one, was that answer. Otherwise they cheer in words that claim only to have thought it. If a scene answers several questions, the cheer is for a twist, or else for the one that paid them most.
 - A stoker says no more of the tale than was in the stock words of the scenes that they heard. A reminder doesn't name the avenger behind a trap or the theft behind a hanging, so neither does a stoker who heard only that. One who slept through a courtship doesn't say who the suitor was.
 - A clue counts only in the mysteries that the stoker had already heard of.
 - The words at dawn go by how many times anyone nodded off, even in the last scene: never, once or twice, or more.

@@ -91,7 +91,7 @@ The rules for steam, alertness and sleep are proved for each scene as it's told.
 - That the manuscript survives a kill, a power cut or a failing disk, and that two games don't erase each other's scenes. These are simulated, and a script kills a real game.
 - That what a stoker says was in the stock words of the scenes that they heard. Remarks on drawn nights are checked against those words, and reminders or answers that sound the same have to lead to the same remarks.
 - That a stoker does take up each question that they hear, and is paid for its answer. The proofs say only when they can't be.
-- That a guess which was said aloud stands until its stoker gives another or gives up, and that every twist is shouted.
+- That a guess which was said aloud stands until its stoker gives another or gives up, that nobody boasts of one that they kept to themselves, and that every twist is shouted.
 - Reading your lines, and all the printed words: that the scenes, gauges, tale, chart, advice, words at dawn and loose ends on the screen match what happened.
 - That no stock scene moves someone who's in danger, or tells of their danger in passing. Each wording is checked against a list of places, deeds and dangers.
 - That no two people share a trap. Every scene about one is tried, for each victim and each avenger.

@@ -3,7 +3,6 @@ import ./cast { Character }
 import ./night { Night }
 import ./plot { Event }
 import ./prose
-import ./talk
 import ./tellers { Teller, play }
 
 // A stoker may use the words on the left only of people who were in a scene with one on the right.
@@ -61,7 +60,7 @@ fn Hearing.tell(edit self, event: Event) -> List<Text> {
   scene = @night.tale.events.size
   _ = @night.tell(event)
   words = prose.stock_words(@night.tale, scene)
-  remarks = talk.remarks(@night.listeners)
+  remarks = @night.talk.remarks
   for at, listener in @night.listeners {
     if was_awake[at] { @heard[at].push(words) }
     remark =

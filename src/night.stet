@@ -4,6 +4,7 @@ import ./crew
 import ./listener { Entry, Listener }
 import ./plot { Event, Question }
 import ./tale { Refusal, Tale, closes, has_no_repeats }
+import ./talk { Talk }
 import ./words { Words }
 
 // Twenty minutes each, from ten at night until six.
@@ -17,6 +18,7 @@ pub type Night {
   pub readonly tale: Tale,
   pub readonly own_words: List<Words> = [],  // For each scene. The stokers never get these.
   pub readonly listeners: List<Listener>,
+  pub readonly talk: Talk,
   pub readonly steam: Steam = max_steam,
 }
   claim every listener in @listeners { is_true_diary(listener.diary, @tale.events) }
@@ -68,7 +70,12 @@ pub proof fn missed_answer_never_pays(night: Night, stoker: Int, question: Quest
 pub fn Night.new(seed: Int) -> Night {
   claim result.tale.events == [] and result.steam == 8 and result.seed == seed
 
-  Night { seed, tale: Tale.new(), listeners: crew.deal(seed).map(taste => Listener.new(taste)) }
+  Night {
+    seed,
+    tale: Tale.new(),
+    listeners: crew.deal(seed).map(taste => Listener.new(taste)),
+    talk: Talk.new(),
+  }
 }
 
 pub fn Night.is_dawn(self) -> Bool { @tale.events.size >= scenes_until_dawn }
@@ -127,6 +134,7 @@ pub fn Night.tell(edit self, event: Event, own: Words = "") -> List<Question> {
   raised = @tale.raised_in(@tale.events.size - 1)
   shovels = @listeners.count(listener => listener.is_awake())
   attend(edit @listeners, event, raised, closed)
+  @talk.respond(@listeners)
   @steam = (@steam + steam_made(shovels)).clamp(0, max_steam)
   closed
 }

@@ -7,7 +7,6 @@ import ./page { Page }
 import ./plot { Question }
 import ./prose
 import ./tale { Refusal, Tale }
-import ./talk
 import ./words
 
 pub fn welcome(seed: Int) -> Page {
@@ -114,7 +113,7 @@ pub fn scene(night: Night, closed: [Question]) -> Page {
   var page = Page.new()
   page.line()
   page.paragraph(wording(night, scene), lead: "    ")
-  remarks = talk.remarks(night.listeners)
+  remarks = night.talk.remarks
   if not remarks.is_empty() { page.line() }
   for remark in remarks { page.paragraph(remark, lead: "- ") }
 

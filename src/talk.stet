@@ -4,20 +4,29 @@ import ./listener { Listener, Payoff, Reaction, was_answered, was_asked, was_hea
 import ./plot { Answer, Question }
 import ./prose { pick }
 
-// A guess that someone has already made aloud in this scene.
+// A guess that someone has made aloud, or agreed with.
 data Spoken { stoker: Stoker, question: Question, answer: Answer }
 
-// The crew's response to the latest scene. Some just keep shoveling, or snoring.
-pub fn remarks(listeners: [Listener]) -> List<Text> {
-  var spoken = List<Spoken>(), said = List<Text>()
-  for listener in listeners {
-    if remark(listener, edit spoken) is some(text) { said.push(text) }
-  }
-
-  said
+pub type Talk {
+  pub readonly remarks: List<Text> = [],  // On the latest scene.
+  guesses: List<Spoken> = [],             // From the whole night, oldest first.
 }
 
-fn remark(listener: Listener, edit spoken: List<Spoken>) -> Text? {
+pub fn Talk.new() -> Talk { Talk {} }
+
+// The crew responds to the scene that was just told. Some just keep shoveling, or snoring.
+pub fn Talk.respond(edit self, listeners: [Listener]) {
+  var spoken = List<Spoken>()
+  @remarks.clear()
+  for listener in listeners {
+    if remark(listener, @guesses, edit spoken) is some(text) { @remarks.push(text) }
+  }
+
+  @guesses.append(spoken)
+}
+
+// `earlier` has the guesses of earlier scenes, and `spoken` has those of this one so far.
+fn remark(listener: Listener, earlier: [Spoken], edit spoken: List<Spoken>) -> Text? {
   // A stoker cites only scenes that they heard, and speaks only of questions that were in those.
   claim before prose.mention(event) { was_heard(listener.diary, event) }
   claim before prediction(question, _) { was_asked(listener.diary, question) }
@@ -56,7 +65,7 @@ fn remark(listener: Listener, edit spoken: List<Spoken>) -> Text? {
   // A twist is always shouted, since that's what wakes the sleepers.
   if entry.payoffs.max_by(payoff => (payoff.verdict == :twist, payoff.thrill)) is some(best)
       and (best.verdict == :twist or (words.is_empty() and not is_dozing)) {
-    words.push(cheer(listener, best))
+    words.push(cheer(listener, best, earlier))
   }
 
   // Of the other things on their mind, they say only the most pressing. But they never keep a new
@@ -172,7 +181,7 @@ fn prediction(question: Question, answer: Answer) -> Text {
   }
 }
 
-fn cheer(listener: Listener, payoff: Payoff) -> Text {
+fn cheer(listener: Listener, payoff: Payoff, earlier: [Spoken]) -> Text {
   topic = prose.topic(payoff.question)
   scene = listener.diary.size
   match (payoff.verdict, listener.taste.stoker) {
@@ -184,11 +193,12 @@ fn cheer(listener: Listener, payoff: Payoff) -> Text {
     (:too_late, :olaf) => "Bit late."
     (:too_late, :kwame) => "That would have interested me an hour ago."
     (:too_late, :finn) => "Are we still on {topic}?"
-    (:called_it, :dolly) =>
-      pick(scene, ["I knew it!", "There! Didn't I say?", "My heart told me so."])
-    (:called_it, :olaf) => pick(scene, ["Told you.", "Ha. Pay up.", "As I said."])
-    (:called_it, :kwame) => pick(scene, ["Just as I reasoned.", "It all fits.", "Precisely so."])
-    (:called_it, :finn) => pick(scene, ["Called it!", "Yes! I said that!", "I'm good at this!"])
+    (:called_it, stoker) => {
+      latest =
+        earlier.last_where(said => said.stoker == stoker and said.question == payoff.question)
+      has_said_so = latest is some(said) and said.answer == payoff.guess?.answer
+      if has_said_so { said_so(stoker, scene) } else { thought_so(stoker, scene) }
+    }
     (:surprised, :dolly) => pick(scene, ["Well, I never!", "Oh, my stars."])
     (:surprised, :olaf) => pick(scene, ["Hm. Didn't expect that.", "Well. I've been wrong before."])
     (:surprised, :kwame) => pick(scene, ["Interesting. I had it otherwise.", "I stand corrected."])
@@ -197,6 +207,25 @@ fn cheer(listener: Listener, payoff: Payoff) -> Text {
       decoy = payoff.guess?.because else panic("a twist follows a guess that had a reason")
       shout(stoker, prose.mention(decoy))
     }
+  }
+}
+
+fn said_so(stoker: Stoker, scene: Int) -> Text {
+  match stoker {
+    :dolly => pick(scene, ["I knew it!", "There! Didn't I say?", "My heart told me so."])
+    :olaf => pick(scene, ["Told you.", "Ha. Pay up.", "As I said."])
+    :kwame => thought_so(stoker, scene)
+    :finn => pick(scene, ["Called it!", "Yes! I said that!", "I'm good at this!"])
+  }
+}
+
+// For a right guess that they kept to themselves.
+fn thought_so(stoker: Stoker, scene: Int) -> Text {
+  match stoker {
+    :dolly => pick(scene, ["I knew it!", "There! I had a feeling.", "My heart told me so."])
+    :olaf => pick(scene, ["Thought as much.", "Ha. No surprise to me.", "As I expected."])
+    :kwame => pick(scene, ["Just as I reasoned.", "It all fits.", "Precisely so."])
+    :finn => pick(scene, ["Saw it coming!", "Yes! I thought so!", "I'm good at this!"])
   }
 }
 

@@ -10,31 +10,38 @@ fn kwame() -> Listener {
   Listener.new(Taste { stoker: :kwame, favorite: :nell, foe: :moss })
 }
 
+// What a stoker would say of the latest scene, if nothing else had been said.
+fn remarks_alone(listener: Listener) -> List<Text> {
+  var talk = Talk.new()
+  talk.respond([listener])
+  talk.remarks
+}
+
 test "a stoker guesses aloud, gives a reason, and shouts at a twist" {
   var listener = kwame()
   listener.listen(:theft(:vera), :thief(:vera), [])
-  expect remarks([listener]) == ["Kwame: \"Moss took that sapphire. Pending evidence.\""]
+  expect remarks_alone(listener) == ["Kwame: \"Moss took that sapphire. Pending evidence.\""]
 
   listener.listen(:clue(:rook), none, [])
-  expect remarks([listener])
+  expect remarks_alone(listener)
     == ["Kwame: \"Rook took that sapphire. Think of the clue against Rook.\""]
 
   listener.listen(:arrest(:jude, :vera), :survival(:jude, :gallows(:vera)), [:thief(:vera)])
-  expect remarks([listener])
+  expect remarks_alone(listener)
     == ["Kwame: \"OF COURSE! I read too much into the clue against Rook!\""]
 }
 
 test "a stoker says nothing about a question that's nothing to them" {
   var listener = kwame()
   listener.listen(:love(:jude, :vera), :courtship(:jude, :vera), [])
-  expect remarks([listener]) == []
+  expect remarks_alone(listener) == []
 }
 
 test "a stoker mourns their favorite, and doesn't cheer" {
   var listener = kwame()
   listener.listen(:peril(:nell), :survival(:nell, :mishap), [])
   listener.listen(:death(:nell), none, [:survival(:nell, :mishap)])
-  expect remarks([listener]) == ["Kwame: \"I had hoped Nell would last the night.\""]
+  expect remarks_alone(listener) == ["Kwame: \"I had hoped Nell would last the night.\""]
 }
 
 test "a sleeper is silent until they wake" (seed: u16) {
@@ -43,7 +50,7 @@ test "a sleeper is silent until they wake" (seed: u16) {
     _ = night.tell(event)
     for listener in night.listeners {
       was_asleep = listener.diary.last()?.heard is none
-      said = remarks([listener])
+      said = remarks_alone(listener)
       if was_asleep { expect (not said.is_empty()) == listener.is_awake() }
     }
   }
@@ -53,7 +60,7 @@ test "a sleeper is silent until they wake" (seed: u16) {
 fn remarks_after(seed: Int, events: [Event]) -> List<Text> {
   var night = Night.new(seed)
   for event in events { _ = night.tell(event) }
-  remarks(night.listeners)
+  night.talk.remarks
 }
 
 fn is_shout(remark: Str) -> Bool {
@@ -82,7 +89,7 @@ test "a stoker shouts just when a scene was a twist to them" (seed: u16) {
     for scene, event in play(teller, seed).tale.events {
       _ = night.tell(event)
       for listener in night.listeners {
-        expect remarks([listener]).any(line => is_shout(line))
+        expect remarks_alone(listener).any(line => is_shout(line))
           == listener.diary[scene].payoffs.any(payoff => payoff.verdict == :twist)
       }
     }
@@ -101,11 +108,11 @@ test "a stoker who changes their guess says so, even with a new question on thei
 
 // The guesses that a player would take from a scene's remarks. One who agrees with another stoker
 // has to leave no doubt about which guess they mean.
-fn guesses_aloud(listeners: [Listener]) -> List<Spoken> {
+fn guesses_aloud(night: Night) -> List<Spoken> {
   answers = [Answer.yes, :no] + Character.all.map(who => Answer.it_was(who))
   var guesses = List<Spoken>()
-  for remark in remarks(listeners) {
-    speaker = listeners.first_where(one => remark.starts_with(one.taste.stoker.title))
+  for remark in night.talk.remarks {
+    speaker = night.listeners.first_where(one => remark.starts_with(one.taste.stoker.title))
       else panic("a remark begins with its stoker")
     stoker = speaker.taste.stoker
     for words in remark.split_text(" Then: ") {
@@ -137,7 +144,7 @@ test "a stoker's guess at a question that they follow is the last that they said
     var night = Night.new(seed), spoken = List<Spoken>()
     for event in play(teller, seed).tale.events {
       _ = night.tell(event)
-      spoken.extend(guesses_aloud(night.listeners))
+      spoken.extend(guesses_aloud(night))
       for listener in night.listeners {
         stoker = listener.taste.stoker
         for question in listener.followed() {
@@ -180,7 +187,7 @@ test "a stoker boasts only of the answer that they last gave aloud" (seed: u16) 
         is_subdued = entry.reactions.has(:nods_off) or event == :death(listener.taste.favorite)
         if best.verdict != :called_it or is_subdued { continue }
 
-        said = remarks(night.listeners)
+        said = night.talk.remarks
         line = said.first_where(line => line.starts_with(stoker.title)) else panic("they cheer")
         is_boast = not modest_cheers.has(line.split('"').list()[1])
         latest = spoken.last_where(one => one.stoker == stoker and one.question == best.question)
@@ -192,7 +199,7 @@ test "a stoker boasts only of the answer that they last gave aloud" (seed: u16) 
         if stoker == :olaf and not has_napped { expect is_boast == has_said_so }
       }
 
-      spoken.extend(guesses_aloud(night.listeners))
+      spoken.extend(guesses_aloud(night))
     }
   }
 }
@@ -200,7 +207,7 @@ test "a stoker boasts only of the answer that they last gave aloud" (seed: u16) 
 test "stokers who share a guess don't repeat it" {
   var night = Night.new(1)
   for event in [Event.vow(:rook, :nell), :peril(:nell)] { _ = night.tell(event) }
-  said = remarks(night.listeners)
+  said = night.talk.remarks
   expect said.size == 4 and said.count(line => line.contains("Nell will get out of it")) == 1
   expect said[1..].all(line => line.contains("Dolly"))
 }
