@@ -434,6 +434,11 @@ test "a scene that's taken back might never have been told" with scenarios {
   expect gauges(output, 7) == gauges(output, 1) and turn(output, 7) == turn(output, 1)
 }
 
+test "a mistyped back is told how to type it" with scenarios {
+  expect turn(transcript("theft vera\n{each("back: 1", "back:1", "back:", "back #1")}\n"), 2)
+    == "Type: back, or back N   (Take back the last scene, or all from scene N.)\n"
+}
+
 test "a long scene is taken back on one line" with scenarios {
   line = "stall: {"Rain. ".repeat(99)}Rain."
   expect turn(transcript("{line}\nback 2\nback\n"), 2) == "{no_such_scene}Took back 1: {line}\n"
@@ -549,6 +554,16 @@ test "a bad line is reported, and its file is left as it was" with scenarios {
     expect run_command("--keep '{file}'", input: "stall\n")
       == CommandResult { exit_code: 1, stderr: "stokers: {file} {complaint}\n" }
     expect read_file(file) == contents
+  })
+}
+
+test "in a manuscript, a mistyped revision isn't told how to type it" with scenarios {
+  scenarios.run(main, autostart: false, () => {
+    write_file("bad.txt", "night 1\ntheft vera\n{each("cut", "reword 1 Rain.", "back: 1")}\n")
+    expect run_command("--keep bad.txt") == CommandResult {
+      exit_code: 1,
+      stderr: "stokers: bad.txt line 3: Only events belong in a manuscript.\n",
+    }
   })
 }
 
