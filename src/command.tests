@@ -1,4 +1,4 @@
-import ./samples { all_events, all_questions, random_tale }
+import ./samples { all_events, all_questions, attempts_at, random_tale }
 import ./tale { Tale }
 
 test "case and spacing don't matter" {
@@ -46,6 +46,19 @@ test "cut takes one scene's number" {
     [],
   ) fails :cut_usage
   expect parse("cut {each("0", "-1", "99999999999999999999")}", []) fails NoSuchScene {}
+}
+
+test "a revision is read as itself, or else told how to type it or that there's no such scene" {
+  (word, usage) =
+    each(("back", Mistake.back_usage), ("cut", Mistake.cut_usage), ("reword", Mistake.reword_usage))
+  for line in attempts_at(word) {
+    command = parse(line, []) catch e {
+      if e is Mistake(mistake) { expect (line, mistake) == (line, usage) }
+      continue
+    }
+
+    expect "{command}".starts_with(word)
+  }
 }
 
 test "every event is spelled as a line that's read as that event" (seed: u16) {

@@ -1,3 +1,4 @@
+import ./samples { attempts_at }
 import ./tellers { Teller, play }
 
 fn rewritten(contents: [u8]) -> Text { write(read(contents) else panic("it isn't blank")) }
@@ -57,6 +58,15 @@ test "no other command belongs in a manuscript" {
   expect read("night 1\nstall\n{line}\n") fails BadLine {
     number: 3,
     reason: "Only events belong in a manuscript.",
+  }
+}
+
+test "nor does a revision, however it's typed" {
+  for line in attempts_at(each("back", "cut", "reword")) {
+    expect read("night 1\nstall\n{line}\n") fails BadLine {
+      number: 3,
+      reason: "Only events belong in a manuscript.",
+    }
   }
 }
 

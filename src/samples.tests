@@ -59,6 +59,20 @@ pub fn all_questions() -> List<Question> {
   questions
 }
 
+// Lines that begin with the word, and go on in all sorts of right and wrong ways.
+pub fn attempts_at(word: Str) -> List<Text> {
+  var lines = List<Text>()
+  for start in [Text(word), " {word.upper_ascii()}"] {
+    for colon in ["", ":", " :"] {
+      for operand in ["", " 1", " 0", " 99999999999999999999", " #1", " one", " 1 2"] {
+        for end in ["", ":", ": Rain.", " Rain."] { lines.push("{start}{colon}{operand}{end}") }
+      }
+    }
+  }
+
+  lines
+}
+
 test "no question that a tale can raise is missing from the list" (event: Event) {
   if event.poses() is some(question) and not (event.pair() is some((a, b)) and a == b) {
     expect all_questions().has(question)
