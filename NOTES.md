@@ -75,7 +75,7 @@
 - Its first line is `night N`. Then each scene has a line: the event in lower case with single spaces, and `: WORDS` if it has mine.
 - A FILE that's missing, or has only blank lines, starts a new night and is written at once. Opening any other doesn't rewrite it. Each change writes all of it afresh, so blank lines and my own spacing last only until then.
 - Lines are read as if typed, `night N` included. Blank lines, Windows line ends and a byte-order mark are allowed, and blank lines count toward a bad line's number.
-- The first bad line gets `stokers: FILE line N: REASON`. For an event, REASON is what typing it would get, or "The night is over." if it comes too late. Any other command is a bad line too. A bad line is reported before a `--seed` that differs.
+- The first bad line gets `stokers: FILE line N: REASON`. For an event, REASON is what typing it would get, or "The night is over." if it comes too late. Any other command gets "Only events belong in a manuscript.", and so does a `back`, `cut` or `reword` that's mistyped. A bad line is reported before a `--seed` that differs.
 - A FILE that I may not write, or that's a folder, a pipe or a device, is refused on opening. If a save fails later, the game stops without showing that change or the account.
 - If an editor or a second game changes FILE while a game has it open, that game exits 1 at its next change, and doesn't save over it.
 - A night that's ended by a scene that I tell prints its account and exits. One that's opened when it's over refuses every event until `back` or `cut` leaves it unfinished, and prints its account on `quit` or the end of input.

@@ -73,7 +73,8 @@ fn parse_with_words(head: [Str], words: Str, questions: [Question]) -> Command {
   match head {
     [] => fail Mistake.unknown_verb
     ["reword", ..] => :reword(parse_scene(head[1..], :reword_usage), words)
-    ["cut", ..] => fail Mistake.cut_usage  // As in `cut: 2`.
+    ["back", ..] => fail Mistake.back_usage  // As in `back: 2`.
+    ["cut", ..] => fail Mistake.cut_usage
     [first, ..] => {
       verb = Verb.from_name(first) else fail Mistake.unknown_verb
       :tell(parse_event(verb, head[1..], questions), words)

@@ -28,11 +28,12 @@ pub fn read(contents: [u8]) -> Night? {
   for at in first + 1..lines.size {
     add_line(edit night, lines[at]) catch e {
       reason = match e {
+        NotAnEvent(_) | NoSuchScene(_) | Mistake(:reword_usage | :back_usage | :cut_usage) =>
+          "Only events belong in a manuscript."
         Mistake(mistake) => screen.mistake(mistake)
         Refusal(refusal) => screen.refusal(refusal)
         Unfit(_) => screen.unfit_words
         TooLate(_) => "The night is over."
-        NotAnEvent(_) | NoSuchScene(_) => "Only events belong in a manuscript."
       }
 
       fail BadLine { number: at + 1, reason }
