@@ -434,6 +434,14 @@ test "a scene that's taken back might never have been told" with scenarios {
   expect gauges(output, 7) == gauges(output, 1) and turn(output, 7) == turn(output, 1)
 }
 
+test "a reminder takes a question's number with its #" with scenarios {
+  output = transcript("theft vera\nremind #2\nremind #1: Still missing.\nback\n")
+  expect turn(output, 2).starts_with(
+    "No question has that number. Type questions for the list.\n\n    Still missing.\n"
+  )
+  expect turn(output, 3) == "Took back 2: remind 1: Still missing.\n"
+}
+
 test "a mistyped back is told how to type it" with scenarios {
   expect turn(transcript("theft vera\n{each("back: 1", "back:1", "back:", "back #1")}\n"), 2)
     == "Type: back, or back N   (Take back the last scene, or all from scene N.)\n"
