@@ -13,6 +13,14 @@ test "a reminder takes a question's number" {
   expect parse("remind vera", questions) fails :usage(:remind)
 }
 
+test "only a question's number takes a #, and just one" {
+  questions: List<Question> = [:thief(:vera)]
+  expect parse("remind {each("#", "##1", "# 1", "1#")}", questions) fails :usage(:remind)
+  expect parse("back #1", questions) fails :back_usage
+  expect parse("cut #1", questions) fails :cut_usage
+  expect parse("reword #1: Rain.", questions) fails :reword_usage
+}
+
 test "the words are all that follows the first colon" {
   expect parse("THEFT Vera : At 3:15, QUIT", []) == :tell(:theft(:vera), " At 3:15, QUIT")
   expect parse("stall:", []) == :tell(:stall, "")

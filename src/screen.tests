@@ -56,8 +56,10 @@ test "a number on the screen can be typed back in" (seed: u16) {
     asked = night.tale.questions()
     labels = starting_with(questions(night), ["#"])
     for at, question in night.tale.loose_ends() {
-      expect command.parse("remind {labels[at].cut(' ').0[1..]}", asked)
-        == :tell(:remind(question), "")
+      shown = labels[at].cut(' ').0
+      for number in [shown, shown[1..]] {
+        expect command.parse("remind {number}", asked) == :tell(:remind(question), "")
+      }
     }
   }
 }
