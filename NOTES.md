@@ -36,6 +36,7 @@
 - A scene about someone who's in danger as it begins has stock words that suit any danger, unless it settles that danger or reminds us of it. They don't put that person anywhere, have them do what a trapped person couldn't, or mention the danger. A theft, its reminder and its arrest name the victim only as an owner, so they have their usual words.
 - Each of the five has a trap of their own, whoever sets it and however often: the ice house for Vera, the powder store for Rook, the sawmill for Nell, the crypt for Moss and the bear pit for Jude. A question names only the avenger.
 - Nobody marries twice, or marries after one of the two has spurned the other.
+- `remind #N` is `remind N`, and is kept without its #. A scene's number takes no #.
 - Under a newly raised question, and in `questions`, "To answer:" lists the usual answers that can be told at that moment, and is left out if there are none. Each of the others follows as "Not now: LINE (REASON)", with the refusal that it would get. For a line with WHO, that's "Everyone who could be WHO is dead or in danger."
 - Alertness runs from 0 to 20, and starts at 12. A scene costs 3, then 4 from scene 9, and 5 from scene 17.
 - Each scene, a stoker gains their care for the best question that they follow: 1, plus 2 if it's about their favorite, plus 1 if it's their kind of story.

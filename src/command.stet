@@ -96,7 +96,7 @@ fn parse_scene(operands: [Str], usage: Mistake) -> Int {
 fn parse_event(verb: Verb, operands: [Str], questions: [Question]) -> Event {
   if operands.size != verb.operands.words().count() { fail Mistake.usage(verb) }
   if verb == :remind {
-    number = operands[0].to_int() else fail Mistake.usage(verb)
+    number = operands[0].trim_prefix("#").to_int() else fail Mistake.usage(verb)
     if not 1 <= number <= questions.size { fail Mistake.no_such_question }
     return :remind(questions[number - 1])
   }
