@@ -86,12 +86,21 @@ ln tale.txt same.txt
 expect_text 'scene 3 of 24'
 [ tale.txt -ef same.txt ] || { echo 'expected the same file'; exit 1; }
 
-# A folder, a pipe or an endless device is no place for a manuscript.
-for place in . keys /dev/zero; do
+# A folder, a pipe or an endless device is no place for a manuscript, and each is called what it is.
+mkdir drawer
+ln -s drawer shortcut
+for place in . drawer drawer/ shortcut keys /dev/zero; do
   status=0
   "$PROGRAM" --keep "$place" < /dev/null > out 2>&1 || status=$?
   [ "$status" -eq 1 ] || { echo "expected exit code 1 for $place, but got $status"; exit 1; }
   expect_text 'stokers: '
+  if [ -d "$place" ]; then
+    right='folder' wrong='pipe|socket|device'
+  else
+    right='a pipe, a socket or a device' wrong='folder'
+  fi
+  expect_text "$right"
+  if grep -qE "$wrong" out; then echo "expected no $wrong for $place, but got:"; cat out; exit 1; fi
 done
 
 # The largest manuscript has 24 scenes, each of 1,000 characters of four bytes.
