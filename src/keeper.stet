@@ -16,6 +16,7 @@ pub fn Keeper.load(edit self) -> Night? {
 
   path = try @path
   stat = try io.stat(path)
+  if stat.kind is :folder { fail io.error(path, :is_folder) }
 
   // A pipe or a device can't keep a manuscript, and reading one might never end.
   if stat.kind is not :file { fail io.error(path, :not_file) }
