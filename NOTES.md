@@ -1,7 +1,7 @@
 # Notes
 
 ## Open questions about the spec
-- What should `cut` do if a later scene can't be told without that one, as an arrest can't without its theft, or if the steam would then run out before the last scene? Today it's refused, and names the first such scene. Going ahead would either lose more scenes (rule 16), or leave a night that can't be told straight through or opened again (rules 13 and 15).
+None.
 
 ## Rules that must always hold
 1. A question closes only when an event really answers it.
@@ -14,7 +14,7 @@
 8. A line that the game suggests for an open question is never refused because something was asked already.
 9. A stoker who sleeps through an answer never learns it. They go on wondering and guessing, until they hear a later event that would have answered the question too. Then they drop it, unpaid.
 10. The night ends when the steam runs out. The tale, the account and the loose ends are still printed, as they are if I quit.
-11. In the stock words, nobody in danger turns up somewhere else, during the night or in the finished tale. There each scene reads as it did when I told it, or as I last reworded it, unless a cut has moved it since. Then it keeps my words, or gets the stock ones of its new place.
+11. In the stock words, nobody in danger turns up somewhere else, during the night or in the finished tale. This speaks of each scene on its own. In the finished tale, each scene reads as it did when I told it, or as I last reworded it, unless a cut has moved it since. Then it keeps my words, or gets the stock ones of its new place.
 12. A line under "To answer:" is accepted if I type it next, with some name for WHO. A line under "Not now:" is refused. Once the night is over, neither is shown, even in the scene that ends it.
 13. However I got there, by going back, cutting, rewording or reopening, the night is exactly that of the scenes that now stand, told straight through: tale, gauges, guesses, remarks, question numbers, account and loose ends.
 14. My words change nothing but how their own scene reads.

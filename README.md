@@ -43,6 +43,12 @@ With `--keep FILE`, each change is in FILE before you see it. Use the option aga
 
 A bad line is reported with its number, and the file is left alone. If the file changes while a game has it open, that game stops rather than save over it.
 
+## Limits
+- A cut is refused if the other scenes can't all be told without that one.
+- You may name as the thief or the stranger someone who was in danger at the time. The stock words keep each scene true on its own, and an alibi is the teller's business.
+- A manuscript in a folder that you can't write opens, and the game stops at the first save. The file is unharmed, but that change is lost.
+- Words that you take away are printed just after the save. A game that's killed between the two, or whose output can't be written, doesn't print them.
+
 ## What's proved
 The proofs are about events and numbers, and stop where those are turned into words. That your line is understood and carried out, and that the screen matches what happened, are only tested.
 
