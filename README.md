@@ -31,7 +31,7 @@ These take no time:
 - `back` takes back the last scene, and `back N` takes back scene N and all after it.
 - `cut N` takes out just scene N. The later ones move up and keep your words, and the questions are numbered afresh.
 
-Each of those three prints any words of yours that it takes away, in a line that you can type back in, as in `Was 1: stall: Fog came in.`
+`reword`, `back` and `cut` print any words of yours that they take away, in a line that you can type back in, as in `Was 1: stall: Fog came in.`
 
 A cut is refused if a later scene needs that one, as an arrest needs its theft, or if the steam would run out before your last scene. The game names the scene that's in the way, which you can cut first. If a cut leaves the night over, you can still revise it, and `quit` prints the account.
 
@@ -83,7 +83,7 @@ The rules for steam, alertness and sleep are proved for each scene as it's told.
 - `reword` changes the words of that one scene, and nothing else.
 - `back` leaves the same night number and just the earlier scenes, each with your words. The night is never over afterward.
 - A `cut` that isn't refused leaves the same night number and all the other scenes, in order and each with your words. Once it's saved, the game goes on, even if the night is over.
-- If a line takes words of yours out of the tale, it shows the `Was`, `Took back` or `Cut` page for their scene as it stood, unless the save fails or the game is stopped first. That the page has your words on it is only tested.
+- If a line takes away words of yours, and no scene is left with the same ones, it shows the `Was`, `Took back` or `Cut` page for their scene as it stood, unless the save fails or the game is stopped first. That the page has your words on it is only tested.
 - If a cut is refused because a later scene needs that one, the later scene really would break the rules without it, and the reason given is true.
 - With `--keep`, a scene, a `reword`, a `back` or a `cut` is shown only after its save has reported success, and a save that reports failure stops the game. That a save really writes the file, or else reports failure, is only tested.
 - Nothing is saved if the manuscript was refused on opening, or if the game exits 2 for a bad option or the wrong `--seed`.
@@ -115,4 +115,4 @@ The rules for steam, alertness and sleep are proved for each scene as it's told.
 Indexes and arithmetic that aren't proved safe, and a few assumptions, such as that a rescue always ends a danger, or that the scenes before a `back` or a `cut` can be told again. One that failed would stop the game with no account. The proofs don't rule that out.
 
 ## The code
-In src/, `plot` says what raises and answers a question, `tale` holds the events, `continuity` states which may come next, `guess` and `listener` are a stoker's mind, and `night` plays a turn or revises one. `command` reads a line, and `words` checks your own. `manuscript` turns a night into text and back, and `keeper` has the file. `prose`, `talk`, `screen` and `account` write the words. NOTES.md has the rules in detail.
+In src/, `plot` says what raises and answers a question, `tale` holds the events, `continuity` states which may come next, `guess` and `listener` are a stoker's mind, and `night` plays a turn or revises one. `command` reads a line, and `words` checks your own. `manuscript` turns a night into text and back, and `keeper` has the file. `prose`, `talk`, `screen` and `account` write the words, and `talk` also remembers which guesses were spoken. NOTES.md has the rules in detail.
