@@ -1,14 +1,13 @@
 import ./cast { Character }
 import ./plot { Event, Question }
 import ./tellers { Teller, play }
+import ./transcripts { unwrapped }
 
 fn account_of(events: [Event], seed: Int = 1) -> Text {
   var night = Night.new(seed)
   for event in events { _ = night.tell(event) }
   account(night).text()
 }
-
-fn unwrapped(text: Str) -> Text { text.words().list().join(" ") }
 
 test "the account says where a stoker leaned in, and why" {
   text = account_of([:theft(:vera), :clue(:rook), :arrest(:moss, :vera)])

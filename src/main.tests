@@ -3,22 +3,7 @@ import tasks
 import server/scenarios {
   CommandResult, becomes_true, main_host, read_file, run_command, start_command, write_file,
 }
-
-fn transcript(input: [u8], seed: Int = 1) -> Text {
-  var output = ""
-  scenarios.run(main, autostart: false, () => {
-    result = run_command("--seed {seed}", input: input)
-    expect result.exit_code == 0 and result.stderr == ""
-    output = result.stdout
-  })
-
-  output
-}
-
-// What's printed after the prompt for a scene, counting from 1, up to the next heading.
-fn turn(output: Str, scene: Int) -> Text {
-  output.split_text("What happens next?\n")[scene].cut_text("\n== ").0
-}
+import ./transcripts { gauges, output_of, tale_in, telling, transcript, turn, unwrapped }
 
 test "a question is raised and answered" with scenarios {
   output = transcript("theft vera\narrest rook vera\n")
@@ -225,11 +210,6 @@ test "refused lines between the scenes leave the night as it would have been" wi
   expect noisy.replace(excuses, "") == plain
 }
 
-fn unwrapped(text: Str) -> Text { text.words().list().join(" ") }
-
-// The words of a scene, counting from 1, as they were told.
-fn telling(output: Str, scene: Int) -> Text { unwrapped(turn(output, scene).cut_text("\n\n").0) }
-
 test "Nell vows, loves and waits without leaving the lighthouse" with scenarios {
   output = transcript("peril nell\nvow nell moss\nlove nell jude\nremind 3\nescape nell\nquit\n")
   expect output.contains("scene 6 of 24")
@@ -367,12 +347,6 @@ test "there's nothing to revise before the first scene" with scenarios {
   expect output.contains("At 10:00 pm you climb the ladder")
 }
 
-// The scenes under the first heading of the tale.
-fn tale_in(output: Str) -> Text {
-  tale = output.cut_text("== Your tale").1 else panic("the tale is shown")
-  (tale.cut('\n').1 else panic("it has a scene")).cut_text("\n\n").0
-}
-
 test "a scene gets new words, or the stock ones that it would have had" with scenarios {
   output = transcript(
     "peril nell\nvow nell moss: She swore it to the wind.\nescape nell\n"
@@ -410,12 +384,6 @@ test "a reword that's refused leaves the scene's words" with scenarios {
   )
   output = transcript("stall: Rain.\n{line}\n")
   expect turn(output, 2) == reply and tale_in(output) == " 1. Rain."
-}
-
-// The gauges that were shown last before the prompt of this number, counting from 1.
-fn gauges(output: Str, prompt: Int) -> Text {
-  output.split_text("What happens next?\n")[prompt - 1].split_text("\n== ").last()
-    else panic("they have a heading")
 }
 
 test "a scene that's taken back might never have been told" with scenarios {
@@ -607,16 +575,9 @@ test "without the option, nothing is written" with scenarios {
 
 const night_is_over = "The night is over. You can go back, reword or quit.\n"
 
-// Plays a session that ends well, and returns what it printed.
-fn session(arguments: Str, input: Str) -> Text {
-  result = run_command(arguments, input: input)
-  expect result.exit_code == 0 and result.stderr == ""
-  result.stdout
-}
-
 // Returns the account of the night, which is left in dull.txt.
 fn play_dull_night() -> Text {
-  output = session("--seed 1 --keep dull.txt", "stall\n".repeat(5) + "theft vera\nback\n")
+  output = output_of("--seed 1 --keep dull.txt", "stall\n".repeat(5) + "theft vera\nback\n")
   expect not output.contains("Took back") and not output.contains(night_is_over)
   "\n== ADRIFT{output.cut_text("\n== ADRIFT").1 else panic("the steam runs out")}"
 }
@@ -624,7 +585,7 @@ fn play_dull_night() -> Text {
 test "a night that's over refuses every event, and gives the same account" with scenarios {
   scenarios.run(main, autostart: false, () => {
     ending = play_dull_night()
-    output = session("--keep dull.txt", "stall\ndeath vera: \u{1b}\n" + each("quit\n", ""))
+    output = output_of("--keep dull.txt", "stall\ndeath vera: \u{1b}\n" + each("quit\n", ""))
     expect output.ends_with("=\n{tale_in(ending)}\n\n{night_is_over.repeat(3)}{ending}")
     expect tale_in(output).contains("\n 6. ") and not output.contains("What happens next?")
   })
@@ -633,7 +594,7 @@ test "a night that's over refuses every event, and gives the same account" with 
 test "a night that's over can be read and reworded" with scenarios {
   scenarios.run(main, autostart: false, () => {
     _ = play_dull_night()
-    output = session("--keep dull.txt", "reword 6: Gone!\nquestions\nstall\n")
+    output = output_of("--keep dull.txt", "reword 6: Gone!\nquestions\nstall\n")
     expect output.contains("{night_is_over} 6. Gone!\n#1 Who stole Vera's sapphire?\n  Dolly ")
     expect output.count(night_is_over) == 2
     expect read_file("dull.txt") == "night 1\n{"stall\n".repeat(5)}theft vera: Gone!\n"
@@ -643,7 +604,7 @@ test "a night that's over can be read and reworded" with scenarios {
 test "going back reopens a night that was over" with scenarios {
   scenarios.run(main, autostart: false, () => {
     _ = play_dull_night()
-    output = session("--keep dull.txt", "back 3\nquit\n")
+    output = output_of("--keep dull.txt", "back 3\nquit\n")
     expect output.count("Took back") == 4
     expect gauges(output, 1).starts_with("10:40 pm, scene 3 of 24. Steam [########]")
     expect gauges(output, 1).count("[##........] has nothing to wait for\n") == 4
@@ -657,7 +618,7 @@ test "going back reopens a night that was over" with scenarios {
 test "a reopened night that ends again prints its account and exits" with scenarios {
   scenarios.run(main, autostart: false, () => {
     ending = play_dull_night()
-    output = session("--keep dull.txt", "back\ntheft vera\nback\n")
+    output = output_of("--keep dull.txt", "back\ntheft vera\nback\n")
     expect output.count("Took back") == 1 and output.ends_with("sapphire?\n{ending}")
   })
 }
@@ -696,8 +657,8 @@ test "a night that a cut leaves over goes on as if it had just been opened" with
     each("", "reword 1: Rain.\nquestions\nstall\n", "back\nstall\ntale\n", "cut 6\nstall\ntale\n")
   scenarios.run(main, autostart: false, () => {
     write_file("opened.txt", "night 1\n{"stall\n".repeat(6)}")
-    opened = session("--keep opened.txt", input)
-    cut = session("--seed 1 --keep cut.txt", ended_by_a_cut + input)
+    opened = output_of("--keep opened.txt", input)
+    cut = output_of("--seed 1 --keep cut.txt", ended_by_a_cut + input)
     expect cut.cut_text(night_is_over).1 == opened.cut_text(night_is_over).1
     expect read_file("cut.txt") == read_file("opened.txt")
   })
@@ -709,9 +670,9 @@ test "a reminder stays with its question through a cut" with scenarios {
       "tale.txt",
       "night 1\ntheft vera\nperil nell\ntheft jude\nremind 2: Wind.\nremind 3\n",
     )
-    expect session("--keep tale.txt", "cut 1\n").contains("\nCut 1: theft vera\n")
+    expect output_of("--keep tale.txt", "cut 1\n").contains("\nCut 1: theft vera\n")
     expect read_file("tale.txt") == "night 1\nperil nell\ntheft jude\nremind 1: Wind.\nremind 2\n"
-    expect session("--keep tale.txt", "cut 4\n").contains("\nCut 4: remind 2\n")
+    expect output_of("--keep tale.txt", "cut 4\n").contains("\nCut 4: remind 2\n")
   })
 }
 
@@ -726,10 +687,10 @@ test "a cut that would strand a later scene says so, and changes nothing" with s
     // A save would drop the blank line.
     edited = "night 1\n\n{scenes}"
     write_file("tale.txt", edited)
-    output = session("--keep tale.txt", "cut 1\nquestions\n")
+    output = output_of("--keep tale.txt", "cut 1\nquestions\n")
     (before, some(after)) =
       output.cut_text("Without that scene, {reason}\n") else panic("it's refused")
-    expect before + after == session("--keep tale.txt", "questions\n")
+    expect before + after == output_of("--keep tale.txt", "questions\n")
     expect read_file("tale.txt") == edited
   })
 }
@@ -755,7 +716,7 @@ test "a game doesn't erase what an editor or another game has written" with scen
     if each(false, true) {
       write_file("tale.txt", theirs)
     } else {
-      _ = session("--keep tale.txt", "stall: Theirs.\n")
+      _ = output_of("--keep tale.txt", "stall: Theirs.\n")
     }
 
     game.type_text("stall: Mine.\n")

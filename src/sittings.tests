@@ -1,14 +1,13 @@
 // Drawn sittings at the real program, for the rules that revising and keeping must never break.
 import random
-import server/scenarios { becomes_true, power_loss, read_file, run_command, start_command }
+import server/scenarios { becomes_true, power_loss, read_file, start_command }
 import ./command
 import ./main
 import ./night { Night }
 import ./plot { Event }
 import ./samples { random_event }
 import ./tellers { play }
-
-const prompt = "What happens next?\n"
+import ./transcripts { output_of, prompt }
 
 data Scene { event: Event, line: Text, words: Text }
 
@@ -108,12 +107,6 @@ fn Player.sit(edit self, edit rng: random.Rng) {
   }
 
   @tell(edit rng)
-}
-
-fn output_of(arguments: Str, input: Str) -> Text {
-  result = run_command(arguments, input: input)
-  expect result.exit_code == 0 and result.stderr == ""
-  result.stdout
 }
 
 test "however I got there, the night is that of its scenes told straight through" (seed: u16)

@@ -7,6 +7,7 @@ import ./prose
 import ./samples { allowed_events }
 import ./screen
 import ./tellers { Teller, play }
+import ./transcripts { unwrapped }
 
 // Words that put someone somewhere, have them do what the trapped can't, or tell of a danger.
 const places = "bed court door fair gate grave harbor home inn market quay room taproom window"
@@ -30,8 +31,6 @@ fn unsuitable_in(sentence: Str) -> List<Text> {
 fn names(words: Str, who: Character) -> Bool {
   words.replace("{who}'s {who.treasure}", "").replace("{who}'s sea chest", "").contains(who.title)
 }
-
-fn unwrapped(text: Str) -> Text { text.words().list().join(" ") }
 
 // A night, with what a player would remember of it.
 type Reading { night: Night, trapped: List<Character> = [], tale: Text = "" }
