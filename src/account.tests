@@ -1,13 +1,10 @@
 import ./cast { Character }
 import ./plot { Event, Question }
+import ./samples { night_of }
 import ./tellers { Teller, play }
 import ./transcripts { unwrapped }
 
-fn account_of(events: [Event], seed: Int = 1) -> Text {
-  var night = Night.new(seed)
-  for event in events { _ = night.tell(event) }
-  account(night).text()
-}
+fn account_of(events: [Event], seed: Int = 1) -> Text { account(night_of(events, seed)).text() }
 
 test "the account says where a stoker leaned in, and why" {
   text = account_of([:theft(:vera), :clue(:rook), :arrest(:moss, :vera)])

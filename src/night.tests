@@ -1,4 +1,5 @@
 import random
+import ./samples { night_of }
 import ./screen
 import ./tellers { Teller, play }
 import ./words { Unfit }
@@ -33,8 +34,7 @@ test "the night ends when the steam is gone" {
 }
 
 test "a twist rouses a sleeper, who still misses it" {
-  var night = Night.new(1)
-  for event in [Event.stall, :stall, :theft(:vera), :clue(:rook)] { _ = night.tell(event) }
+  var night = night_of([:stall, :stall, :theft(:vera), :clue(:rook)])
   while night.listeners.all(listener => listener.is_awake()) { _ = night.tell(:stall) }
   sleeper = night.listeners.find_where(listener => not listener.is_awake()) else panic("one sleeps")
 
@@ -42,6 +42,16 @@ test "a twist rouses a sleeper, who still misses it" {
   expect night.listeners[sleeper].diary.last() is some(entry)
     and entry.heard is none
     and entry.reactions == [:roused]
+}
+
+test "a twist rouses a sleeper even if its scene answers a second question" {
+  var night = night_of([:stall, :stall, :vow(:rook, :nell), :peril(:nell), :stall])
+  expect night.listeners.map(listener => listener.is_awake()) == [false, false, true, true]
+
+  // Only the second of these is a twist, and only to Finn.
+  expect night.tell(:death(:nell)) == [:loyalty(:rook, :nell), :survival(:nell, :mishap)]
+  expect night.listeners[3].diary[5].payoffs.map(payoff => payoff.verdict) == [:surprised, :twist]
+  for sleeper in night.listeners[..2] { expect sleeper.diary[5].reactions == [:roused] }
 }
 
 // With so few events to choose from, many nights reach a second betrayal.
@@ -81,20 +91,6 @@ test "only the first betrayal raises a grudge, and only a reminder brings it bac
   }
 }
 
-test "a twist rouses a sleeper even if its scene answers a second question" {
-  var night = Night.new(1)
-  for event in [Event.stall, :stall, :vow(:rook, :nell), :peril(:nell), :stall] {
-    _ = night.tell(event)
-  }
-
-  expect night.listeners.map(listener => listener.is_awake()) == [false, false, true, true]
-
-  // Only the second of these is a twist, and only to Finn.
-  expect night.tell(:death(:nell)) == [:loyalty(:rook, :nell), :survival(:nell, :mishap)]
-  expect night.listeners[3].diary[5].payoffs.map(payoff => payoff.verdict) == [:surprised, :twist]
-  for sleeper in night.listeners[..2] { expect sleeper.diary[5].reactions == [:roused] }
-}
-
 test "going back to any scene gives the night as it was then" (seed: u16) {
   var night = Night.new(seed), history = List<Night>()
   for at, event in play(:dabbler, seed).tale.events {
@@ -107,12 +103,6 @@ test "going back to any scene gives the night as it was then" (seed: u16) {
     shorter.take_back(scene)
     expect shorter == then
   }
-}
-
-fn night_of(events: [Event]) -> Night {
-  var night = Night.new(1)
-  for event in events { _ = night.tell(event) }
-  night
 }
 
 test "a cut is refused at the first scene that can't do without it" {

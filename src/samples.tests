@@ -1,6 +1,7 @@
-// Tales for tests.
+// Tales, nights and lines for tests.
 import random
 import ./cast { Character }
+import ./night { Night }
 import ./plot { Event, Question }
 import ./tale { Tale }
 
@@ -8,6 +9,12 @@ pub fn tale_of(events: [Event]) -> Tale {
   var tale = Tale.new()
   for event in events { _ = tale.tell(event) }
   tale
+}
+
+pub fn night_of(events: [Event], seed: Int = 1) -> Night {
+  var night = Night.new(seed)
+  for event in events { _ = night.tell(event) }
+  night
 }
 
 // Every event that the player could type next, whether or not the tale allows it.

@@ -5,7 +5,7 @@ import ./command
 import ./main
 import ./night { Night }
 import ./plot { Event }
-import ./samples { random_event }
+import ./samples { night_of, random_event }
 import ./tellers { play }
 import ./transcripts { output_of, prompt }
 
@@ -23,11 +23,7 @@ data Player {
   returned: Text = "",  // The lines in which it should give back what they took away.
 }
 
-fn Player.night(self) -> Night {
-  var night = Night.new(@seed)
-  for scene in @scenes { _ = night.tell(scene.event) }
-  night
-}
+fn Player.night(self) -> Night { night_of(@scenes.map(scene => scene.event), @seed) }
 
 fn Player.script(self) -> Text { @scenes.map(scene => "{scene.in_full()}\n").join("") }
 

@@ -2,7 +2,7 @@ import ./cast { Character }
 import ./crew { Taste }
 import ./night { Night }
 import ./plot { Event }
-import ./samples { all_events, all_questions }
+import ./samples { all_events, all_questions, night_of }
 import ./tale { Tale }
 import ./tellers { Teller, play }
 
@@ -56,19 +56,12 @@ test "a sleeper is silent until they wake" (seed: u16) {
   }
 }
 
-// What the crew say after the last of the events.
-fn remarks_after(seed: Int, events: [Event]) -> List<Text> {
-  var night = Night.new(seed)
-  for event in events { _ = night.tell(event) }
-  night.talk.remarks
-}
-
 fn is_shout(remark: Str) -> Bool {
   ["NO! ", "THE DEVIL! ", "OF COURSE! ", "WHAT! "].any(word => remark.contains(word))
 }
 
 test "the shout that wakes a sleeper is heard, even if its scene pays better for something else" {
-  said = remarks_after(1023, [
+  events: List<Event> = [
     :wed(:moss, :nell),
     :betray(:nell, :moss),
     :vow(:rook, :moss),
@@ -77,8 +70,8 @@ test "the shout that wakes a sleeper is heard, even if its scene pays better for
     :revenge(:moss, :nell),
     :betray(:rook, :moss),
     :rescue(:jude, :nell),
-  ])
-
+  ]
+  said = night_of(events, seed: 1023).talk.remarks
   expect said[0].starts_with("Dolly, jolted awake")
   expect said.any(line => is_shout(line))
 }
@@ -98,12 +91,13 @@ test "a stoker shouts just when a scene was a twist to them" (seed: u16) {
 
 test "a stoker who changes their guess says so, even with a new question on their mind" {
   events: List<Event> = [:theft(:nell), :betray(:vera, :nell), :arrest(:vera, :nell)]
-  expect remarks_after(49, events[..1])[0].starts_with("Olaf: \"Moss took that spyglass.")
+  expect night_of(events[..1], seed: 49).talk.remarks[0]
+    .starts_with("Olaf: \"Moss took that spyglass.")
 
-  said = remarks_after(49, events[..2])
+  said = night_of(events[..2], seed: 49).talk.remarks
   expect said[0].contains("Vera took that spyglass.")
   expect said[1].ends_with("Then: \"Nell's spyglass? For once, Dolly is right.\"")
-  expect remarks_after(49, events)[1].starts_with("Olaf: \"Told you.")
+  expect night_of(events, seed: 49).talk.remarks[1].starts_with("Olaf: \"Told you.")
 }
 
 // The guesses that a player would take from a scene's remarks. One who agrees with another stoker
@@ -205,9 +199,7 @@ test "a stoker boasts only of the answer that they last gave aloud" (seed: u16) 
 }
 
 test "stokers who share a guess don't repeat it" {
-  var night = Night.new(1)
-  for event in [Event.vow(:rook, :nell), :peril(:nell)] { _ = night.tell(event) }
-  said = night.talk.remarks
+  said = night_of([:vow(:rook, :nell), :peril(:nell)]).talk.remarks
   expect said.size == 4 and said.count(line => line.contains("Nell will get out of it")) == 1
   expect said[1..].all(line => line.contains("Dolly"))
 }
