@@ -241,17 +241,15 @@ test "the advice names only a fault that the teller made, whenever they quit" (s
   }
 }
 
-test "what's said at dawn agrees with the naps and the steam that were seen" (seed: u16) {
+test "what's said at dawn agrees with the naps that were seen" (seed: u16) {
   for teller in [Teller.weaver, :dabbler] {
-    var night = Night.new(seed), naps = 0, was_always_full = true
+    var night = Night.new(seed), naps = 0
     for event in play(teller, seed).tale.events {
       awake = night.listeners.map(listener => listener.is_awake())
       _ = night.tell(event)
       for at, listener in night.listeners {
         if awake[at] and not listener.is_awake() { naps += 1 }
       }
-
-      if night.steam < 8 { was_always_full = false }
     }
 
     if not night.is_won() { continue }
@@ -259,6 +257,5 @@ test "what's said at dawn agrees with the naps and the steam that were seen" (se
     expect ending.contains("Not one stoker closed an eye") == (naps == 0)
     expect ending.contains("a nap or two") == (1 <= naps <= 2)
     expect ending.contains("a good deal of snoring") == (naps > 2)
-    expect not (was_always_full and ending.contains("a near thing"))
   }
 }

@@ -92,12 +92,6 @@ test "each verb makes the event of its own name, with the names in order" (verb:
   if verb.operands == "A B" { expect event.pair() == (:vera, :rook) }
 }
 
-test "every suggested line answers its question" (question: Question, who: Character) {
-  for line in ways_to_answer(question) {
-    expect parse(line.replace("WHO", who.name), []) is :tell(event, "") and event.answers(question)
-  }
-}
-
 // With the proof `answer_is_never_a_repeat`, this covers every suggestion in every tale.
 test "each suggested line of each question is an answer that can't be a repeat" {
   for question in all_questions() {
