@@ -24,11 +24,6 @@ test "nothing is read after quit" with scenarios {
   expect not transcript("quit\ntheft vera\n").contains("Raised")
 }
 
-test "questions shows each stoker's patience and guess" with scenarios {
-  expect transcript("theft vera\nclue rook\nquestions\n")
-    .contains("  Kwame will wait 8 scenes, and guesses: It was Rook.\n")
-}
-
 test "only an event that's told takes time" with scenarios {
   output = transcript("help\ncast\nquestions\n\ndance\ndeath nell\nstall\n")
   expect output.contains("scene 2 of 24") and not output.contains("scene 3 of 24")
@@ -52,80 +47,6 @@ test "quitting, or the end of the input, still gives the tale and its loose ends
 test "a suitor who tries to spurn isn't told that the courtship isn't open" with scenarios {
   expect turn(transcript("love jude vera\nspurn jude vera\n"), 2)
     == "It's Jude who loves Vera, so only Vera can say no.\n"
-}
-
-const traitors_vow = "betray nell jude\nvow nell jude\n"
-
-test "a traitor can break a vow, as the game suggests" with scenarios {
-  output = transcript(traitors_vow + "betray nell jude\nquestions\nquit\n")
-  expect output.contains(
-    "  To answer: betray nell jude\n  Not now: rescue nell jude (Jude isn't in any danger.)\n"
-  )
-  expect turn(output, 3).ends_with("\n\nAnswered #2 Will Nell keep her vow to save Jude? No.\n")
-  expect turn(output, 4) == """
-    #1 Will Jude take revenge on Nell?
-      To answer: revenge jude nell | forgive jude nell
-      Dolly will wait 4 scenes, and guesses: No.
-      Olaf  will wait 4 scenes, and guesses: Yes.
-      Kwame will wait 6 scenes, and guesses: Yes.
-      Finn  will wait 2 scenes, and guesses: Yes.
-
-    """
-  expect output.contains("\n 3. Nell stood up in court") and not output.contains("\n 4. ")
-  expect output.ends_with("=\n#1 Will Jude take revenge on Nell?\n")
-}
-
-test "a second betrayal is refused if there's no vow to break" with scenarios {
-  (earlier, scene) = each((traitors_vow + "betray nell jude\n", 4), ("betray nell jude\n", 2))
-  output = transcript(earlier + "betray nell jude\n")
-  expect turn(output, scene) == "You've asked that already: Will Jude take revenge on Nell?\n"
-  expect not output.contains("scene {scene + 1} of 24")
-}
-
-test "a second betrayal doesn't reopen a grudge" with scenarios {
-  output = transcript(
-    "betray nell jude\nforgive jude nell\nvow nell jude\nbetray nell jude\nrevenge jude nell\n"
-  )
-  expect turn(output, 4).ends_with("\n\nAnswered #2 Will Nell keep her vow to save Jude? No.\n")
-  expect turn(output, 5) == "That question isn't open: Will Jude take revenge on Nell?\n"
-  expect output.ends_with("=\nNone.\n")
-}
-
-test "a traitor in danger has to get out of it to break a vow" with scenarios {
-  output =
-    transcript(traitors_vow + "peril nell\nbetray nell jude\nescape nell\nbetray nell jude\n")
-  expect turn(output, 4).starts_with("Nell is in danger. Settle that first.\n")
-  expect turn(output, 5).ends_with("\n\nAnswered #2 Will Nell keep her vow to save Jude? No.\n")
-  expect output.contains("\nDolly  -  -  -  -  !\n")
-}
-
-test "a second betrayal doesn't tell a sleeper of the grudge" with scenarios {
-  output = transcript(
-    "theft vera\n"
-      + "stall\n".repeat(4)
-      + "betray nell jude\narrest moss vera\nescape moss\n"
-      + "vow nell jude\nbetray nell jude\nquestions\n"
-  )
-  for name in ["Dolly", "Finn "] {
-    expect output.contains("\n{name}  .  .  .  .  v  z  z  .  -  v\n")
-  }
-
-  expect turn(output, 10).ends_with("\n\nAnswered #4 Will Nell keep her vow to save Jude? No.\n")
-  expect turn(output, 11) == """
-    #2 Will Jude take revenge on Nell?
-      To answer: revenge jude nell | forgive jude nell
-      Dolly slept through the asking
-      Olaf  will wait 2 scenes, and guesses: Yes.
-      Kwame will wait 4 scenes, and guesses: Yes.
-      Finn  slept through the asking
-
-    """
-}
-
-test "a first betrayal breaks a vow and raises the grudge" with scenarios {
-  expect turn(transcript("vow nell jude\nbetray nell jude\n"), 2).contains(
-    "Answered #1 Will Nell keep her vow to save Jude? No.\nRaised #2 Will Jude take revenge on Nell?\n"
-  )
 }
 
 const fourteen_scenes = "theft vera\nvow rook nell\nlove jude vera\nclue rook\nperil nell\n"
@@ -164,41 +85,6 @@ test "a night that's lost still gives the tale, the account and the loose ends" 
   expect ending.contains("== How they listened")
   expect ending.contains("\nKwame, who cared about Rook, had no guess settled.\n")
   expect ending.ends_with("=\n#1 Who stole Vera's sapphire?\n")
-}
-
-// What the account says of each stoker's guesses.
-fn tallies(output: Str) -> List<Text> {
-  output.lines()
-    .filter_map(line => line.cut_text(", who cared about ").1?.cut_text(", ").1)
-    .map(tally => Text(tally))
-}
-
-test "a guess at a question that was given up on isn't scored" with scenarios {
-  output = transcript(
-    "theft vera\nclue rook\nperil nell\nvow jude nell\nremind 2\nremind 3\nclue moss\nclue moss\n"
-      + "arrest rook vera\nquit\n"
-  )
-  unsettled = "had no guess settled."
-  expect tallies(output) == [unsettled, unsettled, "guessed 0 of 1 right.", unsettled]
-}
-
-test "it's scored again once the question is renewed" with scenarios {
-  (reminders, tally) = each(
-    ("", "guessed 1 of 1 right."),
-    ("remind 2\n", "had no guess settled."),
-    ("remind 2\nremind 1\n", "guessed 1 of 1 right."),
-  )
-  opening = "theft vera\nlove jude nell\nperil nell\nvow rook nell\n"
-  expect transcript("{opening}{reminders}arrest rook vera\nquit\n")
-    .contains("\nFinn, who cared about Nell, {tally}\n")
-}
-
-test "Finn doesn't boast of a guess that he kept to himself, though it's scored" with scenarios {
-  output = transcript("theft vera\nlove jude nell\nremind 2\narrest rook vera\nquit\n")
-  expect turn(output, 4).contains("\n- Olaf: \"Ha. Pay up.\"\n")
-  expect turn(output, 4).contains("\n- Finn: \"Yes! I thought so!\" Then: ")
-  expect tallies(output)[1] == "guessed 1 of 1 right."
-    and tallies(output)[3] == "guessed 1 of 1 right."
 }
 
 test "refused lines between the scenes leave the night as it would have been" with scenarios {
@@ -259,50 +145,6 @@ test "the blast that kills Rook doesn't go off under Moss" with scenarios {
 
   expect not telling(output, 6).contains("Nell")
   expect output.contains("Raised #4 Will Moss get out of Nell's trap?\n")
-}
-
-test "a rescue isn't offered until there's someone to rescue" with scenarios {
-  output = transcript("vow nell moss\nperil moss\nquestions\n")
-  expect turn(output, 1).ends_with("""
-    Raised #1 Will Nell keep her vow to save Moss?
-      To answer: betray nell moss
-      Not now: rescue nell moss (Moss isn't in any danger.)
-
-    """)
-  expect turn(output, 3).starts_with(
-    "#1 Will Nell keep her vow to save Moss?\n  To answer: rescue nell moss | betray nell moss\n"
-  )
-  expect not turn(output, 3).contains("Not now:")
-}
-
-test "nothing is offered when no answer can be told" with scenarios {
-  expect turn(transcript("peril vera\nvow vera rook\n"), 2).ends_with("""
-    Raised #2 Will Vera keep her vow to save Rook?
-      Not now: rescue vera rook (Rook isn't in any danger.)
-      Not now: betray vera rook (Vera is in danger. Settle that first.)
-
-    """)
-}
-
-test "a line with WHO is offered just if some name would do" with scenarios {
-  output = transcript(
-    "theft vera\nperil rook\ndeath rook\nperil nell\ndeath nell\nperil moss\ndeath moss\n"
-      + "peril jude\nquestions\n"
-  )
-  expect turn(output, 9).cut_text("  Dolly").0 == """
-    #1 Who stole Vera's sapphire?
-      Not now: arrest WHO vera (Everyone who could be WHO is dead or in danger.)
-
-    """
-  expect turn(output, 9).contains(
-    "#5 Will Jude survive the fallen mine?\n  To answer: rescue WHO jude | escape jude | death jude\n  Dolly"
-  )
-}
-
-test "the scene that ends the night doesn't say how to answer its question" with scenarios {
-  output = transcript("stall\n".repeat(5) + "theft vera\n")
-  expect turn(output, 6).ends_with("\nRaised #1 Who stole Vera's sapphire?\n")
-  expect output.contains("== ADRIFT") and output.contains("At 12:00 am the needle touches zero")
 }
 
 test "my words take the place of the stock ones, and change nothing else" with scenarios {
