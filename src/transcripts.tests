@@ -3,6 +3,7 @@ import server/scenarios { run_command }
 import ./main
 
 pub const prompt = "What happens next?\n"
+pub const unfit = "A scene takes up to 1,000 characters, and no control characters.\n"
 
 // Plays a game that ends well, inside `scenarios.run`, and returns what it printed.
 pub fn output_of(arguments: Str, input: [u8]) -> Text {
