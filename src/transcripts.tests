@@ -4,6 +4,7 @@ import ./main
 
 pub const prompt = "What happens next?\n"
 pub const unfit = "A scene takes up to 1,000 characters, and no control characters.\n"
+pub const night_is_over = "The night is over. You can go back, reword or quit.\n"
 
 // Plays a game that ends well, inside `scenarios.run`, and returns what it printed.
 pub fn output_of(arguments: Str, input: [u8]) -> Text {
