@@ -7,6 +7,42 @@ test "questions shows each stoker's patience and guess" with scenarios {
     .contains("  Kwame will wait 8 scenes, and guesses: It was Rook.\n")
 }
 
+test "an answer in the very next scene comes too soon for everyone" with scenarios {
+  expect turn(transcript("peril nell\nescape nell\n"), 2).split_text("\n\n")[1] == """
+    - Dolly: "Oh. I'd hardly started worrying."
+    - Olaf: "That was quick."
+    - Kwame: "You might have let us think."
+    - Finn: "What, already?"
+    """
+}
+
+const four_questions = "theft vera\nlove jude nell\nperil nell\nvow rook nell\n"
+
+test "Finn is about to give up, then has lost interest, and the answer is too late" with scenarios {
+  output = transcript("{four_questions}questions\nremind 2\nquestions\narrest rook vera\n")
+  expect turn(output, 5)
+    .cut_text("\n#2 ").0
+    .ends_with("\n  Finn  is about to give up, and guesses: It was Rook.")
+  expect turn(output, 6).cut_text("\n#2 ").0.ends_with("\n  Finn  has lost interest")
+  expect turn(output, 6).contains("\n- Finn: \"Are we still on Vera's sapphire?\"")
+}
+
+test "a mystery that has outlived its suspects is still waited on" with scenarios {
+  output = transcript(
+    "theft vera\nperil rook\ndeath rook\nperil nell\ndeath nell\nperil moss\ndeath moss\n"
+      + "peril jude\nremind 1\ndeath jude\nquestions\n"
+  )
+  expect turn(output, 10).contains("""
+    - Olaf: "Ha. Pay up." Then: "But there's nobody left it could be!"
+    - Kwame: "It all fits." Then: "But there's nobody left it could be!"
+    - Finn, waking: "What did I miss?"
+
+    """)
+  expect turn(output, 11).contains(
+    "  Olaf  will wait 5 scenes, and has no suspect\n  Kwame will wait 7 scenes, and has no suspect\n"
+  )
+}
+
 // What the account says of each stoker's guesses.
 fn tallies(output: Str) -> List<Text> {
   output.lines()
@@ -29,8 +65,7 @@ test "it's scored again once the question is renewed" with scenarios {
     ("remind 2\n", "had no guess settled."),
     ("remind 2\nremind 1\n", "guessed 1 of 1 right."),
   )
-  opening = "theft vera\nlove jude nell\nperil nell\nvow rook nell\n"
-  expect transcript("{opening}{reminders}arrest rook vera\nquit\n")
+  expect transcript("{four_questions}{reminders}arrest rook vera\nquit\n")
     .contains("\nFinn, who cared about Nell, {tally}\n")
 }
 

@@ -39,6 +39,7 @@ test "a bad line is reported, and its file is left as it was" with scenarios {
   (contents, complaint) = each(
     ("night 1\n\ntheft vera\nwed vera vera\n", "line 4: That takes two different people."),
     ("night 1\n" + "stall\n".repeat(7), "line 8: The night is over."),
+    ("night 1\ntheft vera\nquit now\n", "line 3: That's not an event. Type help for the list."),
     ("Dear Mother,\nI am well.\n", "line 1: A manuscript begins with: night N"),
   )
   file = each("bad.txt", "my café.txt")

@@ -6,6 +6,16 @@ test "a seed that isn't a number is refused" with scenarios {
   scenarios.run(main, autostart: false, () => { expect run_command("--seed x").exit_code == 2 })
 }
 
+test "? and help with more after it print the help" with scenarios {
+  help = turn(transcript("help\n"), 1)
+  expect help.starts_with("Tell one event a turn.")
+  expect turn(transcript(each("?\n", "help me\n")), 1) == help
+}
+
+test "no question is open before the first scene" with scenarios {
+  expect turn(transcript("questions\n"), 1) == "No question is open.\n"
+}
+
 test "a question is raised and answered" with scenarios {
   output = transcript("theft vera\narrest rook vera\n")
   expect output.contains("Raised #1 Who stole Vera's sapphire?\n  To answer: arrest WHO vera\n")
@@ -27,6 +37,21 @@ test "a bad line is explained, and the game goes on" with scenarios {
     "That's not an event. Type help for the list.\nNell isn't in any danger.\n"
   )
   expect output.contains("Raised #1 Will Nell survive the gale?")
+}
+
+test "quit, tale and cast take nothing after them" with scenarios {
+  output = transcript("quit now\ntale 1\ncast all\n")
+  replies = "That's not an event. Type help for the list.\n".repeat(3)
+  expect turn(output, 1) == replies and output.replace(replies, "") == transcript("")
+}
+
+test "a mistyped event is told the names, or how to type it" with scenarios {
+  expect turn(transcript("theft ahab\nvow vera\nstall now\n"), 1) == """
+    The names are vera, rook, nell, moss, jude.
+    Type: vow A B   (A swears to save B. Will A keep the vow?)
+    Type: stall   (Describe the scenery.)
+
+    """
 }
 
 test "a suitor who tries to spurn isn't told that the courtship isn't open" with scenarios {

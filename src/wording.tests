@@ -35,6 +35,13 @@ test "a second betrayal isn't the first over again" with scenarios {
   expect not second.contains("guineas") and second.ends_with(". So much for Nell's vow.")
 }
 
+test "a second betrayal avoids the first one's stock deed, though I told it myself" with scenarios {
+  output =
+    transcript("betray nell jude: She sold him.\nvow nell jude\nremind 1\nbetray nell jude\n")
+  expect telling(output, 4)
+    == "Nell forged Jude's name to a ruinous debt. Jude knew the handwriting. So much for Nell's vow."
+}
+
 test "the blast that kills Rook doesn't go off under Moss" with scenarios {
   output = transcript(
     "betray rook vera\nbetray moss nell\nrevenge vera rook\nrevenge nell moss\n"
@@ -51,6 +58,16 @@ test "the blast that kills Rook doesn't go off under Moss" with scenarios {
 
   expect not telling(output, 6).contains("Nell")
   expect output.contains("Raised #4 Will Moss get out of Nell's trap?\n")
+}
+
+test "Rook is locked in the powder store again after it has blown up" with scenarios {
+  output = transcript(
+    "betray rook vera\nbetray rook nell\nrevenge vera rook\nrescue jude rook\nrevenge nell rook\n"
+  )
+  expect telling(output, 4)
+    == "Jude broke down the door and dragged Rook clear, as the powder store went up."
+  expect telling(output, 5)
+    == "Nell had not forgotten. Nell lured Rook into the powder store, lit a long fuse and turned the key."
 }
 
 test "my words take the place of the stock ones, and change nothing else" with scenarios {

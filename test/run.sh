@@ -17,6 +17,11 @@ status=0
 expect_text 'stokers: '
 if grep -qF 'Loose ends' out; then echo 'expected no account'; exit 1; fi
 
+# Output that can't be written ends the game with 101.
+status=0
+echo 'theft vera' | "$PROGRAM" --seed 1 > /dev/full 2> out || status=$?
+[ "$status" -eq 101 ] || { echo "expected exit code 101, but got $status"; exit 1; }
+
 # A whole night. The last line comes after dawn, and isn't read.
 cat > night.txt <<'NIGHT'
 theft vera
