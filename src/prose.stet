@@ -1,5 +1,6 @@
 // The words of the tale itself.
 import ./cast { Character }
+import ./dangers { mishap, trap }
 import ./plot { Answer, Danger, Event, Question }
 import ./tale { Tale }
 
@@ -30,8 +31,7 @@ pub fn narrate(
   scene: Int,
   done: Treachery? = none,
 ) -> Text {
-  words =
-    deed_of_trapped(event, trapped, scene) else deed(event, danger_in(closed), trapped, scene, done)
+  words = deed_of_trapped(event, trapped, scene) else deed(event, closed, trapped, scene, done)
   echoes = closed.filter_map(question => echo(event, question))
   ([words] + echoes).join(" ")
 }
@@ -40,7 +40,7 @@ pub fn ask(question: Question) -> Text {
   match question {
     :thief(victim) => "Who stole {belonging(victim)}?"
     :stranger(followed) => "Who is the masked stranger following {followed}?"
-    :survival(who, :mishap) => "Will {who} survive {mishap_name(who)}?"
+    :survival(who, :mishap) => "Will {who} survive {mishap(who).place}?"
     :survival(who, :gallows(robbed)) => "Will {who} escape hanging for {belonging(robbed)}?"
     :survival(who, :trap(avenger)) => "Will {who} get out of {avenger}'s trap?"
     :loyalty(maker, ward) => "Will {maker} keep {maker.his} vow to save {ward}?"
@@ -72,7 +72,7 @@ pub fn mention(event: Event) -> Text {
   match event {
     :theft(victim) => "the theft of the {victim.treasure}"
     :disguise(followed) => "the stranger at {followed}'s heels"
-    :peril(who) => "{who} in {mishap_name(who)}"
+    :peril(who) => "{who} in {mishap(who).place}"
     :vow(maker, ward) => "{maker}'s vow to {ward}"
     :love(suitor, beloved) => "{suitor} falling for {beloved}"
     :betray(traitor, wronged) => "{traitor} selling {wronged} out"
@@ -113,15 +113,21 @@ pub fn pick(scene: Int, wordings: [Text]) -> Text { wordings[scene % wordings.si
 
 fn belonging(owner: Character) -> Text { "{owner}'s {owner.treasure}" }
 
-fn danger_in(closed: [Question]) -> Danger? {
+fn danger_in(closed: [Question]) -> Danger {
   for question in closed {
     if question is :survival(_, danger) { return danger }
   }
 
-  none
+  panic("a rescue, an escape or a death ends a danger")
 }
 
-fn deed(event: Event, danger: Danger?, trapped: [Character], scene: Int, done: Treachery?) -> Text {
+fn deed(
+  event: Event,
+  closed: [Question],
+  trapped: [Character],
+  scene: Int,
+  done: Treachery?,
+) -> Text {
   match event {
     :theft(victim) => pick(scene, [
       "In the dead of night a window stood open, and by morning {belonging(victim)} was gone.",
@@ -133,7 +139,7 @@ fn deed(event: Event, danger: Danger?, trapped: [Character], scene: Int, done: T
       "A veiled stranger took the room across from {followed}'s, and paid in wet coins.",
       "Three nights running, someone in a carnival mask stood under {followed}'s window.",
     ])
-    :peril(who) => mishap(who)
+    :peril(who) => mishap(who).onset
     :vow(maker, ward) => pick(scene, [
       "{maker} broke a shilling and gave {ward} half. \"Send me this in your worst hour, and I will come.\"",
       "Before the whole taproom, {maker} swore that no harm would take {ward} while {maker} had breath.",
@@ -153,9 +159,9 @@ fn deed(event: Event, danger: Danger?, trapped: [Character], scene: Int, done: T
       "On the harbor steps the wind tore the disguise away. The one who had haunted {followed} was {who}!",
       "At last the stranger who had dogged {followed} stepped into the lamplight, barefaced. It was {who}!",
     ])
-    :rescue(hero, saved) => rescue(hero, saved, danger else panic("a rescue ends a danger"))
-    :escape(who) => escape(who, danger else panic("an escape ends a danger"))
-    :death(who) => death(who, danger else panic("a death ends a danger"))
+    :rescue(hero, saved) => dangers.narrate(saved, danger_in(closed), :rescue(hero))
+    :escape(who) => dangers.narrate(who, danger_in(closed), :escape)
+    :death(who) => dangers.narrate(who, danger_in(closed), :death)
     :wed(a, b) => pick(scene, [
       "Every bell in Gullhaven rang, even the cracked one, on the day {a} married {b}.",
       "{a} and {b} were married at low tide, with a curtain ring and two gulls for witnesses.",
@@ -298,106 +304,12 @@ fn reminder(question: Question) -> Text {
     :thief(victim) => "A reward was cried through the streets for {belonging(victim)}, and still nobody came forward."
     :stranger(followed) =>
       "The masked stranger was seen again, asking the way to {followed}'s door."
-    :survival(who, :mishap) => "Meanwhile, in {mishap_name(who)}, {who}'s strength was failing."
-    :survival(who, :gallows(_)) =>
-      "From {who.his} cell, {who} could hear the hangman testing the rope."
-    :survival(who, :trap(_)) => "In {trap(who).place}, {trap(who).ordeal}."
+    :survival(who, danger) => dangers.narrate(who, danger, :ordeal)
     :loyalty(maker, ward) =>
       "{maker} lay awake, saying over the vow to save {ward}. It sounded heavier now."
     :courtship(suitor, beloved) =>
       "{suitor} got as far as {beloved}'s gate with a ring, and lost {suitor.his} nerve."
     :grudge(wronged, traitor) =>
       "All evening {wronged} sharpened a knife, and thought about {traitor}."
-  }
-}
-
-table mishap_name(who: Character) -> Str {
-  :vera => "the burning tower"
-  :rook => "the flooding cave"
-  :nell => "the gale"
-  :moss => "the quicksand"
-  :jude => "the fallen mine"
-}
-
-table mishap(who: Character) -> Str {
-  :vera => "Vera woke to smoke. The tower stair was ablaze, and her window was ninety feet up."
-  :rook => "Deep in the sea cave, a brandy cask rolled onto Rook's leg. Then the tide turned."
-  :nell => "The gale tore away the lighthouse rail, and left Nell hanging from it by one hand."
-  :moss => "Hurrying over the sands to a patient, Moss sank to the knees, and then to the waist."
-  :jude => "Jude went into the old tin mine to try the echo, and the roof came down behind him."
-}
-
-// `setting` is what the avenger does, and `rescue` is what the hero does.
-data Trap { place: Str, setting: Str, ordeal: Str, rescue: Str, escape: Str, death: Str }
-
-// Each has a trap of their own, so that what happens in one can't touch anyone else.
-fn trap(victim: Character) -> Trap {
-  match victim {
-    :vera => Trap {
-      place: "the ice house",
-      setting: "shot the bolt and left her to the frost",
-      ordeal: "Vera could no longer feel her hands for the cold",
-      rescue: "took an axe to the ice house, and carried Vera out, blue with cold",
-      escape: "Vera worked back the bolt with a hatpin, and swept out of the ice house.",
-      death: "When they opened the ice house, Vera was sitting very straight, frozen to death.",
-    }
-    :rook => Trap {
-      place: "the powder store",
-      setting: "lit a long fuse and turned the key",
-      ordeal: "Rook watched the fuse grow shorter",
-      rescue: "broke down the door and dragged Rook clear, as the powder store went up",
-      escape: "With an inch of fuse left, Rook spat on it, and left by the coal chute.",
-      death: "The blast was heard in three counties, and that was the end of Rook.",
-    }
-    :nell => Trap {
-      place: "the sawmill",
-      setting: "lashed her to a log and set the blade turning",
-      ordeal: "Nell's log crept another foot toward the blade",
-      rescue: "burst into the sawmill and cut Nell loose, a hand's breadth from the blade",
-      escape: "Nell let the blade bite through her bonds, and walked out of the sawmill.",
-      death: "Nobody came to stop the sawmill, and Nell died under its blade.",
-    }
-    :moss => Trap {
-      place: "the crypt",
-      setting: "and bricked up the only way out",
-      ordeal: "Moss found the air growing thin",
-      rescue: "swung a pick at the crypt wall, and pulled Moss out through the bricks",
-      escape: "Moss scraped away the wet mortar with a lancet, and crawled out of the crypt.",
-      death: "The air in the crypt gave out, and Moss died among his old patients.",
-    }
-    :jude => Trap {
-      place: "the bear pit",
-      setting: "woke the bear and drew up the ladder",
-      ordeal: "Jude saw that the beast's chain was working loose",
-      rescue: "let a ladder down into the bear pit, and had Jude out as the chain snapped",
-      escape: "Jude hummed the beast to sleep, and climbed its chain out of the bear pit.",
-      death: "The chain snapped, and Jude died in the bear pit.",
-    }
-  }
-}
-
-fn rescue(hero: Character, saved: Character, danger: Danger) -> Text {
-  match danger {
-    :mishap => "Out of the dark came {hero} with a rope, and in the very last minute hauled {saved} to safety."
-    :gallows(_) =>
-      "{hero} drove a fish cart through the crowd, and snatched {saved} from under the noose."
-    :trap(_) => "{hero} {trap(saved).rescue}."
-  }
-}
-
-fn escape(who: Character, danger: Danger) -> Text {
-  match danger {
-    :mishap => "No help came. So {who} fought {who.his} way to safety alone, an inch at a time."
-    :gallows(_) => "When they came to hang {who}, they found a bent spoon and a hole in the wall."
-    :trap(_) => trap(who).escape
-  }
-}
-
-fn death(who: Character, danger: Danger) -> Text {
-  match danger {
-    :mishap => "Help came an hour too late. {who} had perished in {mishap_name(who)}."
-    :gallows(_) =>
-      "No pardon came. They hanged {who} at sunrise, and the town kept its shutters closed."
-    :trap(_) => trap(who).death
   }
 }
