@@ -2,7 +2,7 @@
 import ./listener { Entry, Listener, Verdict, max_followed }
 import ./night { Night }
 import ./page { Page }
-import ./prose
+import ./phrases
 import ./screen
 import ./tale { Tale, is_unanswered }
 
@@ -117,18 +117,18 @@ fn scores_in(entry: Entry) -> List<Bool> {
 fn turning_point(entry: Entry) -> Text? {
   event = try entry.heard
   if entry.reactions.has(:nods_off) {
-    return "Nodded off during {prose.mention(event)}, {cause_of_sleep(entry)}."
+    return "Nodded off during {phrases.mention(event)}, {cause_of_sleep(entry)}."
   }
 
   if entry.gain < leaning_gain { return none }
   best = entry.payoffs.max_by(payoff => payoff.thrill) else panic("suspense alone isn't enough")
-  "Leaned in at {prose.mention(event)}, {cause_of_thrill(best.verdict)}."
+  "Leaned in at {phrases.mention(event)}, {cause_of_thrill(best.verdict)}."
 }
 
 fn cause_of_sleep(entry: Entry) -> Text {
   for reaction in entry.reactions {
     match reaction {
-      :gives_up(question) => return "tired of waiting on {prose.topic(question)}"
+      :gives_up(question) => return "tired of waiting on {phrases.topic(question)}"
       :muddled => return "lost among too many questions"
       :bored => return "with nothing happening"
       else => {}

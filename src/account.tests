@@ -1,5 +1,6 @@
 import ./cast { Character }
 import ./plot { Event, Question }
+import ./prose
 import ./samples { night_of }
 import ./tellers { Teller, play }
 import ./transcripts { unwrapped }
@@ -160,7 +161,7 @@ test "the account matches what was seen during the night" (teller: Teller, seed:
 
   heading = lines.find_where(line => line.starts_with("== Loose ends")) else panic("it's listed")
   listed = lines[heading + 1..].filter_map(line => line.cut(' ').1)
-  expect listed.join("\n") == open.map(question => prose.ask(question)).join("\n")
+  expect listed.join("\n") == open.map(question => phrases.ask(question)).join("\n")
 }
 
 // The guess that `questions` shows beside a stoker's name, if there is one.

@@ -5,8 +5,8 @@ import ./account
 import ./crew { Taste }
 import ./guess
 import ./night { Night }
+import ./phrases
 import ./plot { Event, Genre, Question }
-import ./prose
 import ./screen
 import ./tellers { Teller, play }
 
@@ -106,16 +106,16 @@ fn Mind.hear(
   if @alertness == 0 {
     @nap = 3
     why = why_asleep(given_up, cares.size, is_dull)
-    @story.add(" {scene}. Nodded off during {prose.mention(event)}, {why}.")
+    @story.add(" {scene}. Nodded off during {phrases.mention(event)}, {why}.")
   } else if gain >= 3 {
-    @story.add(" {scene}. Leaned in at {prose.mention(event)}, {why_gripped(pays, closed)}.")
+    @story.add(" {scene}. Leaned in at {phrases.mention(event)}, {why_gripped(pays, closed)}.")
   }
 
   (gain, is_twist)
 }
 
 fn why_asleep(given_up: [Question], followed: Int, is_dull: Bool) -> Text {
-  if given_up.first() is some(question) { return "tired of waiting on {prose.topic(question)}" }
+  if given_up.first() is some(question) { return "tired of waiting on {phrases.topic(question)}" }
   if followed > 4 { return "lost among too many questions" }
   if is_dull { "with nothing happening" } else { "too long without a satisfying answer" }
 }

@@ -24,17 +24,16 @@ test "a scene names everyone in the questions that it raises or closes" (seed: u
   }
 }
 
-test "different questions read differently" (a: Question, b: Question) {
-  expect (ask(a) == ask(b)) == (a == b)
-}
-
 // All the stock words for a danger that someone is in, from its start to each way that it can end.
 fn tellings_of(who: Character, danger: Danger, other: Character) -> List<Text> {
   question = Question.survival(who, danger)
   start: Event = if danger is :trap(avenger) { :revenge(avenger, who) } else { :peril(who) }
   ends = [Event.rescue(other, who), :escape(who), :death(who)]
-  [narrate(start, [], [], 0), narrate(:remind(question), [], [who], 0), ask_as_reminded(question)]
-    + ends.map(event => narrate(event, [question], [who], 0))
+  [
+    narrate(start, [], [], 0),
+    narrate(:remind(question), [], [who], 0),
+    phrases.ask_as_reminded(question),
+  ] + ends.map(event => narrate(event, [question], [who], 0))
 }
 
 // The place of each one's trap, and then the things that are in it.

@@ -4,6 +4,7 @@ import ./command { Mistake, Verb }
 import ./listener { Listener, max_alertness }
 import ./night { Night, Stranded, max_steam, scenes_until_dawn }
 import ./page { Page }
+import ./phrases
 import ./plot { Question }
 import ./prose
 import ./tale { Refusal, Tale }
@@ -97,7 +98,7 @@ fn standing(listener: Listener, question: Question) -> Text {
   left = listener.patience_left(question) else return "slept through the asking"
   if left == 0 { return "has lost interest" }
   made = listener.guess(question) else return "{waiting(left)}, and has no suspect"
-  "{waiting(left)}, and guesses: {prose.state(made.answer)}"
+  "{waiting(left)}, and guesses: {phrases.state(made.answer)}"
 }
 
 fn waiting(scenes_left: Int) -> Text {
@@ -120,7 +121,7 @@ pub fn scene(night: Night, closed: [Question]) -> Page {
   if not closed.is_empty() or raised is not none { page.line() }
   for question in closed {
     answer = event.answer_to(question) else panic("a question is closed by its answer")
-    page.line("Answered {numbered(tale, question)} {prose.state(answer)}")
+    page.line("Answered {numbered(tale, question)} {phrases.state(answer)}")
   }
 
   if raised is some(question) {
@@ -231,8 +232,8 @@ pub fn refusal(refusal: Refusal) -> Text {
     :wrong_way(suitor, beloved) =>
       "It's {suitor} who loves {beloved}, so only {beloved} can say no."
     :no_mystery(suspect) => "There's no open mystery in which {suspect} could be a suspect."
-    :not_open(question) => "That question isn't open: {prose.ask(question)}"
-    :already_asked(question) => "You've asked that already: {prose.ask(question)}"
+    :not_open(question) => "That question isn't open: {phrases.ask(question)}"
+    :already_asked(question) => "You've asked that already: {phrases.ask(question)}"
   }
 }
 
@@ -245,7 +246,7 @@ pub fn stranded(stranded: Stranded) -> Text {
 }
 
 pub fn numbered(tale: Tale, question: Question) -> Text {
-  "#{number(tale, question)} {prose.ask(question)}"
+  "#{number(tale, question)} {phrases.ask(question)}"
 }
 
 fn number(tale: Tale, question: Question) -> Int {

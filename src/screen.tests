@@ -6,7 +6,7 @@ import ./tellers { Teller, play }
 data Notes { asked: List<Question> = [], open: List<Question> = [] }
 
 fn Notes.label(self, question: Question) -> Text {
-  "#{1 + (@asked.find(question) else panic("it was noted"))} {prose.ask(question)}"
+  "#{1 + (@asked.find(question) else panic("it was noted"))} {phrases.ask(question)}"
 }
 
 // Returns the lines that should report the scene.

@@ -1,8 +1,8 @@
 // What the stokers say aloud. Like their guesses, it's made without a look at the tale.
 import ./crew { Stoker }
 import ./listener { Listener, Payoff, Reaction, was_answered, was_asked, was_heard }
+import ./phrases { pick }
 import ./plot { Answer, Question }
-import ./prose { pick }
 
 // A guess that someone has made aloud, or agreed with.
 data Spoken { stoker: Stoker, question: Question, answer: Answer }
@@ -28,11 +28,11 @@ pub fn Talk.respond(edit self, listeners: [Listener]) {
 // `earlier` has the guesses of earlier scenes, and `spoken` has those of this one so far.
 fn remark(listener: Listener, earlier: [Spoken], edit spoken: List<Spoken>) -> Text? {
   // A stoker cites only scenes that they heard, and speaks only of questions that were in those.
-  claim before prose.mention(event) { was_heard(listener.diary, event) }
+  claim before phrases.mention(event) { was_heard(listener.diary, event) }
   claim before prediction(question, _) { was_asked(listener.diary, question) }
-  claim before prose.ask_as_reminded(question) { was_asked(listener.diary, question) }
-  claim before prose.topic_as_answered(question) { was_answered(listener.diary, question) }
-  claim before prose.topic(question) {
+  claim before phrases.ask_as_reminded(question) { was_asked(listener.diary, question) }
+  claim before phrases.topic_as_answered(question) { was_answered(listener.diary, question) }
+  claim before phrases.topic(question) {
     was_asked(listener.diary, question) or was_answered(listener.diary, question)
   }
 
@@ -45,7 +45,7 @@ fn remark(listener: Listener, earlier: [Spoken], edit spoken: List<Spoken>) -> T
   }
 
   // They name an avenger or a theft only if they heard the revenge or the arrest itself.
-  claim before prose.ask(question) {
+  claim before phrases.ask(question) {
     match question {
       :survival(target, :trap(avenger)) => was_heard(listener.diary, :revenge(avenger, target))
       :survival(thief, :gallows(victim)) => was_heard(listener.diary, :arrest(thief, victim))
@@ -119,9 +119,9 @@ fn comment(listener: Listener, reaction: Reaction, edit spoken: List<Spoken>) ->
       }
     }
     :guesses_again(question) => guess_aloud(listener, question, edit spoken)
-    :gives_up(question) => giving_up(stoker, prose.topic(question))
+    :gives_up(question) => giving_up(stoker, phrases.topic(question))
     :missed_the_start(question) =>
-      "Hold on, when did we hear about {prose.topic_as_answered(question)}?"
+      "Hold on, when did we hear about {phrases.topic_as_answered(question)}?"
     :muddled => muddled(stoker)
     :bored => bored(stoker)
     :wakes | :roused => {
@@ -134,9 +134,9 @@ fn comment(listener: Listener, reaction: Reaction, edit spoken: List<Spoken>) ->
 
 fn ask_aloud(listener: Listener, question: Question) -> Text {
   if listener.heard().any(event => event.poses() == question) {
-    prose.ask(question)
+    phrases.ask(question)
   } else {
-    prose.ask_as_reminded(question)
+    phrases.ask_as_reminded(question)
   }
 }
 
@@ -149,14 +149,14 @@ fn guess_aloud(listener: Listener, question: Question, edit spoken: List<Spoken>
   if same?.stoker is some(other) {
     agreed = agreement(stoker, other, scene)
     is_clear = spoken.count(said => said.stoker == other) == 1
-    return if is_clear { agreed } else { "{prose.topic(question)}? {agreed}" }
+    return if is_clear { agreed } else { "{phrases.topic(question)}? {agreed}" }
   }
 
   grounds = if made.because is some(event) {
     pick(scene + Int(stoker), [
-      "Remember {prose.mention(event)}?",
-      "Think of {prose.mention(event)}.",
-      "Stands to reason, after {prose.mention(event)}.",
+      "Remember {phrases.mention(event)}?",
+      "Think of {phrases.mention(event)}.",
+      "Stands to reason, after {phrases.mention(event)}.",
     ])
   } else {
     hunch(stoker, scene)
@@ -182,7 +182,7 @@ fn prediction(question: Question, answer: Answer) -> Text {
 }
 
 fn cheer(listener: Listener, payoff: Payoff, earlier: [Spoken]) -> Text {
-  topic = prose.topic(payoff.question)
+  topic = phrases.topic(payoff.question)
   scene = listener.diary.size
   match (payoff.verdict, listener.taste.stoker) {
     (:too_soon, :dolly) => "Oh. I'd hardly started worrying."
@@ -205,7 +205,7 @@ fn cheer(listener: Listener, payoff: Payoff, earlier: [Spoken]) -> Text {
     (:surprised, :finn) => pick(scene, ["Blimey!", "Get away!"])
     (:twist, stoker) => {
       decoy = payoff.guess?.because else panic("a twist follows a guess that had a reason")
-      shout(stoker, prose.mention(decoy))
+      shout(stoker, phrases.mention(decoy))
     }
   }
 }

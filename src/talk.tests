@@ -2,6 +2,7 @@ import ./cast { Character }
 import ./crew { Taste }
 import ./night { Night }
 import ./plot { Event }
+import ./prose
 import ./samples { all_events, all_questions, night_of }
 import ./tale { Tale }
 import ./tellers { Teller, play }
@@ -112,8 +113,8 @@ fn guesses_aloud(night: Night) -> List<Spoken> {
     for words in remark.split_text(" Then: ") {
       var meant =
         guesses.filter(said => said.stoker != stoker and words.contains(said.stoker.title))
-      if Set.of(meant.map(said => prose.topic(said.question))).size > 1 {
-        meant.retain(said => words.contains(prose.topic(said.question)))
+      if Set.of(meant.map(said => phrases.topic(said.question))).size > 1 {
+        meant.retain(said => words.contains(phrases.topic(said.question)))
         expect not meant.is_empty()
       }
 

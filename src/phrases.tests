@@ -1,0 +1,3 @@
+test "different questions read differently" (a: Question, b: Question) {
+  expect (ask(a) == ask(b)) == (a == b)
+}
