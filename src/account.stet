@@ -1,5 +1,6 @@
 // What the storyteller takes away: the tale, how each stoker took it, and the loose ends.
 import ./listener { Entry, Listener, Verdict, max_followed }
+import ./narrator
 import ./night { Night }
 import ./page { Page }
 import ./phrases
@@ -66,7 +67,7 @@ fn add_tale(edit page: Page, night: Night) {
 }
 
 fn add_scene(edit page: Page, night: Night, scene: Int) {
-  page.paragraph(screen.wording(night, scene), lead: "{scene + 1}. ".pad_start(4))
+  page.paragraph(narrator.wording(night, scene), lead: "{scene + 1}. ".pad_start(4))
 }
 
 fn add_chart(edit page: Page, night: Night) {

@@ -1,6 +1,5 @@
 import ./cast { Character }
 import ./plot { Event, Question }
-import ./prose
 import ./samples { night_of }
 import ./tellers { Teller, play }
 import ./transcripts { unwrapped }
@@ -134,7 +133,7 @@ test "the account matches what was seen during the night" (teller: Teller, seed:
     }
 
     closed = night.tell(event)
-    told.add(" {scene + 1}. {prose.stock_words(night.tale, scene)}")
+    told.add(" {scene + 1}. {narrator.wording(night, scene)}")
     open.retain(question => not closed.has(question))
     if event.poses() is some(question) and not asked.has(question) {
       asked.add(question)

@@ -1,8 +1,8 @@
 // Checks what the stokers say against the words that they heard, and not against the events.
 import ./cast { Character }
+import ./narrator
 import ./night { Night }
 import ./plot { Event }
-import ./prose
 import ./tellers { Teller, play }
 
 // A stoker may use the words on the left only of people who were in a scene with one on the right.
@@ -59,7 +59,7 @@ fn Hearing.tell(edit self, event: Event) -> List<Text> {
   was_awake = @night.listeners.map(listener => listener.is_awake())
   scene = @night.tale.events.size
   _ = @night.tell(event)
-  words = prose.stock_words(@night.tale, scene)
+  words = narrator.wording(@night, scene)
   remarks = @night.talk.remarks
   for at, listener in @night.listeners {
     if was_awake[at] { @heard[at].push(words) }

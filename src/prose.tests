@@ -1,5 +1,3 @@
-import ./samples { random_tale, tale_of }
-
 test "a rescue is told to fit the danger, and notes a vow that it keeps" {
   closed: List<Question> = [:loyalty(:nell, :rook), :survival(:rook, :gallows(:vera))]
   expect narrate(:rescue(:nell, :rook), closed, [:rook], 0)
@@ -10,18 +8,6 @@ test "a wedding tells of the rival's loss" {
   closed: List<Question> = [:courtship(:jude, :vera), :courtship(:moss, :vera)]
   expect narrate(:wed(:jude, :vera), closed, [], 0)
     .ends_with("Jude married Vera. There would be no wedding now for Moss and Vera.")
-}
-
-test "a scene names everyone in the questions that it raises or closes" (seed: u16) {
-  var tale = Tale.new()
-  for scene, event in random_tale(seed, 24).events {
-    var questions = tale.tell(event)
-    text = narrate(event, questions, tale.trapped_in(scene), scene)
-    if event.poses() is some(raised) { questions.push(raised) }
-    for who in Character.all {
-      if questions.any(question => question.is_about(who)) { expect text.contains(who.title) }
-    }
-  }
 }
 
 // All the stock words for a danger that someone is in, from its start to each way that it can end.
@@ -59,38 +45,5 @@ test "a trap is its victim's own from start to end, whoever sets it" {
     for words in tellings_of(who, :mishap, other) {
       expect things.filter(thing => words.contains(thing)) == []
     }
-  }
-}
-
-// Which deed a betrayal tells of, however it's worded.
-fn deed_in(words: Str) -> Text {
-  signs = ["every secret", "forged", "to a lie"].filter(sign => words.contains(sign))
-  expect signs.size == 1
-  signs[0]
-}
-
-test "two betrayals of one person are different deeds, wherever they fall and whoever's in danger" {
-  betrayal = Event.betray(:nell, :jude)
-  is_trapped_first = each(false, true)
-  is_trapped_second = each(false, true)
-
-  // The wordings go by the scene's number, and come round again within six.
-  var events = List.filled(each(0..6), Event.stall)
-  if is_trapped_first { events.push(:peril(:jude)) }
-  first = events.size
-  events.extend([betrayal, :vow(:nell, :jude)])
-  if is_trapped_first and not is_trapped_second { events.push(:escape(:jude)) }
-  if is_trapped_second and not is_trapped_first { events.push(:peril(:jude)) }
-  events.grow_by(each(0..6), Event.stall)
-  second = events.size
-  tale = tale_of(events + [betrayal])
-
-  done = deed_in(stock_words(tale, first))
-  expect deed_in(stock_words(tale, second)) != done
-
-  // Each has the usual words of its place, unless those would repeat the deed.
-  for scene in [first, second] {
-    usual = narrate(betrayal, tale.closed_in(scene), tale.trapped_in(scene), scene)
-    if scene == first or deed_in(usual) != done { expect stock_words(tale, scene) == usual }
   }
 }

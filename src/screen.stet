@@ -2,11 +2,11 @@
 import ./cast { Character }
 import ./command { Mistake, Verb }
 import ./listener { Listener, max_alertness }
+import ./narrator
 import ./night { Night, Stranded, max_steam, scenes_until_dawn }
 import ./page { Page }
 import ./phrases
 import ./plot { Question }
-import ./prose
 import ./tale { Refusal, Tale }
 import ./words
 
@@ -113,7 +113,7 @@ pub fn scene(night: Night, closed: [Question]) -> Page {
   raised = tale.raised_in(scene)
   var page = Page.new()
   page.line()
-  page.paragraph(wording(night, scene), lead: "    ")
+  page.paragraph(narrator.wording(night, scene), lead: "    ")
   remarks = night.talk.remarks
   if not remarks.is_empty() { page.line() }
   for remark in remarks { page.paragraph(remark, lead: "- ") }
@@ -130,12 +130,6 @@ pub fn scene(night: Night, closed: [Question]) -> Page {
   }
 
   page
-}
-
-// How a scene reads: in the player's words if it has them, and otherwise in the stock ones.
-pub fn wording(night: Night, scene: Int) -> Text {
-  own = night.own_words[scene]
-  if own.is_empty() { prose.stock_words(night.tale, scene) } else { own }
 }
 
 // The scenes from `first` on, of the night as it was. They aren't wrapped, so they can be typed

@@ -41,4 +41,11 @@ pub fn tale_in(output: Str) -> Text {
   (tale.cut('\n').1 else panic("it has a scene")).cut_text("\n\n").0
 }
 
+// Which deed a betrayal tells of, however it's worded.
+pub fn deed_in(words: Str) -> Text {
+  signs = ["every secret", "forged", "to a lie"].filter(sign => words.contains(sign))
+  expect signs.size == 1
+  signs[0]
+}
+
 pub fn unwrapped(text: Str) -> Text { text.words().list().join(" ") }

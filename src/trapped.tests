@@ -7,7 +7,7 @@ import ./prose
 import ./samples { allowed_events }
 import ./screen
 import ./tellers { Teller, play }
-import ./transcripts { unwrapped }
+import ./transcripts { deed_in, unwrapped }
 
 // Words that put someone somewhere, have them do what the trapped can't, or tell of a danger.
 const places = "bed court door fair gate grave harbor home inn market quay room taproom window"
@@ -33,7 +33,12 @@ fn names(words: Str, who: Character) -> Bool {
 }
 
 // A night, with what a player would remember of it.
-type Reading { night: Night, trapped: List<Character> = [], tale: Text = "" }
+type Reading {
+  night: Night,
+  trapped: List<Character> = [],
+  tale: Text = "",
+  deeds: Map<Event, Text> = Map(),  // What each betrayal was, when it was last told.
+}
 
 fn Reading.tell(edit self, event: Event) {
   scene = @night.tale.events.size
@@ -45,8 +50,14 @@ fn Reading.tell(edit self, event: Event) {
   stuck = @trapped.filter(who => not (event is :remind(:survival(one, _)) and one == who))
   if event is :peril(who) | :arrest(who, _) | :revenge(_, who) { @trapped.push(who) }
 
-  done = prose.earlier_treachery(@night.tale, scene)
-  usual = prose.narrate(event, closed, [], scene, done)
+  // A betrayal has the next version if the usual one would be the same deed again.
+  var version = scene
+  if event is :betray(_, _) {
+    if @deeds.get(event) == deed_in(prose.narrate(event, closed, [], scene)) { version += 1 }
+    @deeds[event] = deed_in(words)
+  }
+
+  usual = prose.narrate(event, closed, [], version)
   expect Character.all.all(who => words.contains(who.title) or not names(usual, who))
   if not stuck.any(who => names(usual, who)) {
     expect words == usual
@@ -54,8 +65,7 @@ fn Reading.tell(edit self, event: Event) {
   }
 
   // The usual words for a deed are written for the free, so none of them may be about the trapped.
-  deed =
-    prose.narrate(event, closed.filter(question => question.genre() == :danger), [], scene, done)
+  deed = prose.narrate(event, closed.filter(question => question.genre() == :danger), [], version)
   for sentence in words.split_in(ascii_set(".!")) {
     if deed.contains(sentence.trim()) {
       expect not stuck.any(who => names(sentence, who))
