@@ -3,14 +3,12 @@ import system
 import ./cast { Character }
 import ./night { Night, NoSuchScene }
 import ./plot { Event, Question }
+import ./revision { Revision }
 
 // `words` are as they were typed, since any other refusal comes before theirs.
-// A scene counts from 0, and may not have been told.
 pub type Command =
   | tell(Event, words: Text)
-  | reword(scene: Int, words: Text)
-  | back(scene: Int?)  // None means the last.
-  | cut(scene: Int)
+  | revise(Revision)
   | tale
   | help
   | cast
@@ -57,9 +55,9 @@ pub fn parse(line: [u8], questions: [Question]) -> Command {
   match parts {
     [] => :blank
     ["help" | "?", ..] => :help
-    ["back"] => :back(none)
-    ["back", _, ..] => :back(parse_scene(parts[1..], :back_usage))
-    ["cut", ..] => :cut(parse_scene(parts[1..], :cut_usage))
+    ["back"] => :revise(:back(none))
+    ["back", _, ..] => :revise(:back(parse_scene(parts[1..], :back_usage)))
+    ["cut", ..] => :revise(:cut(parse_scene(parts[1..], :cut_usage)))
     ["tale"] => :tale
     ["cast"] => :cast
     ["questions"] => :questions
@@ -72,7 +70,7 @@ pub fn parse(line: [u8], questions: [Question]) -> Command {
 fn parse_with_words(head: [Str], words: Str, questions: [Question]) -> Command {
   match head {
     [] => fail Mistake.unknown_verb
-    ["reword", ..] => :reword(parse_scene(head[1..], :reword_usage), words)
+    ["reword", ..] => :revise(:reword(parse_scene(head[1..], :reword_usage), words))
     ["back", ..] => fail Mistake.back_usage  // As in `back: 2`.
     ["cut", ..] => fail Mistake.cut_usage
     [first, ..] => {

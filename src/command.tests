@@ -29,8 +29,8 @@ test "the words are all that follows the first colon" {
 }
 
 test "a reword takes one scene's number" {
-  expect parse("REWORD 2 : Rain.", []) == :reword(1, " Rain.")
-  expect parse("reword 2", []) == :reword(1, "")
+  expect parse("REWORD 2 : Rain.", []) == :revise(:reword(1, " Rain."))
+  expect parse("reword 2", []) == :revise(:reword(1, ""))
   expect parse(
     each("reword", "reword: Rain.", "reword x", "reword 2 Rain."),
     [],
@@ -42,13 +42,13 @@ test "a reword takes one scene's number" {
 }
 
 test "back takes a scene's number, or none" {
-  expect parse(" Back ", []) == :back(none) and parse("back 3", []) == :back(2)
+  expect parse(" Back ", []) == :revise(:back(none)) and parse("back 3", []) == :revise(:back(2))
   expect parse(each("back x", "back 1 2", "back 1: Rain."), []) fails :back_usage
   expect parse("back {each("0", "-1", "99999999999999999999")}", []) fails NoSuchScene {}
 }
 
 test "cut takes one scene's number" {
-  expect parse(" CUT  3 ", []) == :cut(2)
+  expect parse(" CUT  3 ", []) == :revise(:cut(2))
   expect parse(
     each("cut", "cut one", "cut 1 2", "cut 1:", "cut 1: Rain.", "cut: 1", "cut:1"),
     [],
@@ -65,7 +65,7 @@ test "a revision is read as itself, or else told how to type it or that there's 
       continue
     }
 
-    expect "{command}".starts_with(word)
+    expect command is :revise(revision) and "{revision}".starts_with(word)
   }
 }
 

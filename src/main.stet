@@ -9,6 +9,7 @@ import ./keeper { Keeper }
 import ./manuscript { BadLine }
 import ./night { Night, NoSuchScene, Stranded, TooLate }
 import ./page { Page }
+import ./revision { Revision }
 import ./screen
 import ./tale { Refusal }
 import ./words { Unfit }
@@ -29,15 +30,9 @@ spec fn was_saved(night: Night) -> Bool {
 
 // A page was shown that has the line for this scene of the night.
 spec fn was_given_back(night: Night, scene: Int) -> Bool {
-  (any screen.taken_back(from, first) returned page {
-    identical(from, night) and first <= scene and show(page) called
-  })
-    or (any screen.cut(from, at) returned page {
-      identical(from, night) and at == scene and show(page) called
-    })
-    or (any screen.was(from, at) returned page {
-      identical(from, night) and at == scene and show(page) called
-    })
+  any screen.given_back(_, from, scenes) returned page {
+    identical(from, night) and scenes.first <= scene <= scenes.last and show(page) called
+  }
 }
 
 // Returns false if the player has quit, or has told the scene that ends the night.
@@ -68,19 +63,22 @@ fn obey(edit night: Night, edit keeper: Keeper, line: [u8]) -> Bool {
     }
   }
 
-  claim before Night.cut(_, scene) { last command.parse returned :cut(named) and named == scene }
+  claim before Night.cut(_, scene) {
+    last command.parse returned :revise(:cut(named)) and named == scene
+  }
+
   claim Night.cut.calls.size <= 1
 
   // A cut doesn't end the game, even if it leaves the night over.
   claim if succeeds and Night.cut called { result }
 
   claim before Night.take_back(_, scene) {
-    last command.parse returned :back(named)
+    last command.parse returned :revise(:back(named))
       and scene == (named else (old night.tale.events.size - 1))
   }
 
   claim before Night.reword(_, scene, typed) {
-    last command.parse returned :reword(named, given) and named == scene and given == typed
+    last command.parse returned :revise(:reword(named, given)) and named == scene and given == typed
   }
 
   claim Night.add_scene.calls.size <= 1
@@ -100,29 +98,7 @@ fn obey(edit night: Night, edit keeper: Keeper, line: [u8]) -> Bool {
       if night.is_over() { return false }
       show(screen.status(night))
     }
-    :reword(scene, typed) => {
-      earlier = copy night
-      night.reword(scene, typed)
-      keeper.save(night)
-      own = earlier.own_words[scene]
-      if not own.is_empty() and own != night.own_words[scene] { show(screen.was(earlier, scene)) }
-      show(account.excerpt(night, scene))
-    }
-    :back(named) => {
-      scene = named else (night.tale.events.size - 1)
-      longer = copy night
-      night.take_back(scene)
-      keeper.save(night)
-      show(screen.taken_back(longer, scene))
-      show(screen.status(night))
-    }
-    :cut(scene) => {
-      longer = copy night
-      night.cut(scene)
-      keeper.save(night)
-      show(screen.cut(longer, scene))
-      show(screen.resumption(night))
-    }
+    :revise(revision) => revise(edit night, edit keeper, revision)
     :tale => show(account.tale_so_far(night))
     :help => show(screen.help())
     :cast => show(screen.cast(night))
@@ -132,6 +108,20 @@ fn obey(edit night: Night, edit keeper: Keeper, line: [u8]) -> Bool {
   }
 
   true
+}
+
+fn revise(edit night: Night, edit keeper: Keeper, revision: Revision) {
+  earlier = copy night
+  revision.apply(edit night)
+  keeper.save(night)
+  if revision.scenes_to_give_back(earlier, night) is some(scenes) {
+    show(screen.given_back(revision, earlier, scenes))
+  }
+
+  show(match revision {
+    :reword(scene, _) => account.excerpt(night, scene)
+    :back(_) | :cut(_) => screen.resumption(night)
+  })
 }
 
 fn play(edit night: Night, edit keeper: Keeper) {

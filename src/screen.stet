@@ -7,6 +7,7 @@ import ./night { Night, Stranded, max_steam, scenes_until_dawn }
 import ./page { Page }
 import ./phrases
 import ./plot { Question }
+import ./revision { Revision, Span }
 import ./tale { Refusal, Tale }
 import ./words
 
@@ -70,7 +71,7 @@ pub fn cast(night: Night) -> Page {
   page
 }
 
-// Where a night stands once it has been opened or cut, when it may be over.
+// Where a night stands once it has been opened or revised, when it may be over.
 pub fn resumption(night: Night) -> Page {
   if not night.is_over() { return status(night) }
   var page = Page.new()
@@ -132,28 +133,20 @@ pub fn scene(night: Night, closed: [Question]) -> Page {
   page
 }
 
-// The scenes from `first` on, of the night as it was. They aren't wrapped, so they can be typed
-// back.
-pub fn taken_back(night: Night, first: Int) -> Page {
-  var page = Page.new()
-  for scene in first..night.tale.events.size {
-    page.line("Took back {scene + 1}: {command.line_of(night, scene)}")
+// The lines for some scenes of the night as it was before the revision. They aren't wrapped, so
+// they can be typed back in.
+pub fn given_back(revision: Revision, earlier: Night, scenes: Span) -> Page {
+  lead = match revision {
+    :reword(_, _) => "Was"
+    :back(_) => "Took back"
+    :cut(_) => "Cut"
   }
 
-  page
-}
-
-// A scene of the night as it was, which isn't wrapped either.
-pub fn cut(night: Night, scene: Int) -> Page {
   var page = Page.new()
-  page.line("Cut {scene + 1}: {command.line_of(night, scene)}")
-  page
-}
+  for scene in scenes.first..=scenes.last {
+    page.line("{lead} {scene + 1}: {command.line_of(earlier, scene)}")
+  }
 
-// The same, for a scene that has since been reworded.
-pub fn was(night: Night, scene: Int) -> Page {
-  var page = Page.new()
-  page.line("Was {scene + 1}: {command.line_of(night, scene)}")
   page
 }
 
