@@ -37,46 +37,49 @@ pub table Verb | operands: Str | meaning: Str {
   stall        | ""            | "Describe the scenery."
 }
 
+pub type RevisionVerb = reword | back | cut
+
 pub type Mistake =
   | unknown_verb
   | unknown_name
   | usage(Verb)
   | no_such_question
-  | reword_usage
-  | back_usage
-  | cut_usage
+  | revision_usage(RevisionVerb)
 
 // `questions` has all that were raised, in the order that gives them their numbers.
 pub fn parse(line: [u8], questions: [Question]) -> Command {
   // A byte that isn't UTF-8 becomes an unprintable character, so words that have one are refused.
   text = system.decode_file_name(line)
   lowered = text.lower_ascii()
-  parts = lowered.words().list()
-  match parts {
+  match lowered.words().list() {
     [] => :blank
     ["help" | "?", ..] => :help
-    ["back"] => :revise(:back(none))
-    ["back", _, ..] => :revise(:back(parse_scene(parts[1..], :back_usage)))
-    ["cut", ..] => :revise(:cut(parse_scene(parts[1..], :cut_usage)))
     ["tale"] => :tale
     ["cast"] => :cast
     ["questions"] => :questions
     ["quit"] => :quit
-    else => parse_with_words(lowered.cut(':').0.words().list(), text.cut(':').1 else "", questions)
+    else => parse_change(lowered.cut(':').0.words().list(), text.cut(':').1, questions)
   }
 }
 
-// `head` is what comes before the first colon, and `words` is all that follows it.
-fn parse_with_words(head: [Str], words: Str, questions: [Question]) -> Command {
-  match head {
-    [] => fail Mistake.unknown_verb
-    ["reword", ..] => :revise(:reword(parse_scene(head[1..], :reword_usage), words))
-    ["back", ..] => fail Mistake.back_usage  // As in `back: 2`.
-    ["cut", ..] => fail Mistake.cut_usage
-    [first, ..] => {
-      verb = Verb.from_name(first) else fail Mistake.unknown_verb
-      :tell(parse_event(verb, head[1..], questions), words)
-    }
+// `head` is what comes before the first colon, and `words` is all that follows it, if there is one.
+fn parse_change(head: [Str], words: Str?, questions: [Question]) -> Command {
+  [first, ..] = head else fail Mistake.unknown_verb
+  if RevisionVerb.from_name(first) is some(verb) {
+    return :revise(parse_revision(verb, head[1..], words))
+  }
+
+  verb = Verb.from_name(first) else fail Mistake.unknown_verb
+  :tell(parse_event(verb, head[1..], questions), words else "")
+}
+
+fn parse_revision(verb: RevisionVerb, operands: [Str], words: Str?) -> Revision {
+  usage = Mistake.revision_usage(verb)
+  if verb != :reword and words is not none { fail usage }
+  match verb {
+    :reword => :reword(parse_scene(operands, usage), words else "")
+    :back => :back(if operands.is_empty() { none } else { parse_scene(operands, usage) })
+    :cut => :cut(parse_scene(operands, usage))
   }
 }
 
@@ -170,7 +173,7 @@ pub fn ways_to_answer(question: Question) -> List<Text> {
 
 // Reads one of the ways to answer, once any WHO in it has been given a name.
 pub fn event_of(way: Str) -> Event {
-  command = parse_with_words(way.words().list(), "", []) catch _ {
+  command = parse_change(way.words().list(), none, []) catch _ {
     panic("a way to answer has no mistake")
   }
 

@@ -16,9 +16,9 @@ test "a reminder takes a question's number" {
 test "only a question's number takes a #, and just one" {
   questions: List<Question> = [:thief(:vera)]
   expect parse("remind {each("#", "##1", "# 1", "1#")}", questions) fails :usage(:remind)
-  expect parse("back #1", questions) fails :back_usage
-  expect parse("cut #1", questions) fails :cut_usage
-  expect parse("reword #1: Rain.", questions) fails :reword_usage
+  expect parse("back #1", questions) fails :revision_usage(:back)
+  expect parse("cut #1", questions) fails :revision_usage(:cut)
+  expect parse("reword #1: Rain.", questions) fails :revision_usage(:reword)
 }
 
 test "the words are all that follows the first colon" {
@@ -34,7 +34,7 @@ test "a reword takes one scene's number" {
   expect parse(
     each("reword", "reword: Rain.", "reword x", "reword 2 Rain."),
     [],
-  ) fails :reword_usage
+  ) fails :revision_usage(:reword)
   expect parse(
     "reword {each("0", "-9223372036854775808", "99999999999999999999")}",
     [],
@@ -43,7 +43,7 @@ test "a reword takes one scene's number" {
 
 test "back takes a scene's number, or none" {
   expect parse(" Back ", []) == :revise(:back(none)) and parse("back 3", []) == :revise(:back(2))
-  expect parse(each("back x", "back 1 2", "back 1: Rain."), []) fails :back_usage
+  expect parse(each("back x", "back 1 2", "back 1: Rain."), []) fails :revision_usage(:back)
   expect parse("back {each("0", "-1", "99999999999999999999")}", []) fails NoSuchScene {}
 }
 
@@ -52,16 +52,16 @@ test "cut takes one scene's number" {
   expect parse(
     each("cut", "cut one", "cut 1 2", "cut 1:", "cut 1: Rain.", "cut: 1", "cut:1"),
     [],
-  ) fails :cut_usage
+  ) fails :revision_usage(:cut)
   expect parse("cut {each("0", "-1", "99999999999999999999")}", []) fails NoSuchScene {}
 }
 
 test "a revision is read as itself, or else told how to type it or that there's no such scene" {
-  (word, usage) =
-    each(("back", Mistake.back_usage), ("cut", Mistake.cut_usage), ("reword", Mistake.reword_usage))
+  (word, verb) =
+    each(("back", RevisionVerb.back), ("cut", RevisionVerb.cut), ("reword", RevisionVerb.reword))
   for line in attempts_at(word) {
     command = parse(line, []) catch e {
-      if e is Mistake(mistake) { expect (line, mistake) == (line, usage) }
+      if e is Mistake(mistake) { expect (line, mistake) == (line, :revision_usage(verb)) }
       continue
     }
 

@@ -28,7 +28,7 @@ pub fn read(contents: [u8]) -> Night? {
   for at in first + 1..lines.size {
     add_line(edit night, lines[at]) catch e {
       reason = match e {
-        NotAnEvent(_) | NoSuchScene(_) | Mistake(:reword_usage | :back_usage | :cut_usage) =>
+        NotAnEvent(_) | NoSuchScene(_) | Mistake(:revision_usage(_)) =>
           "Only events belong in a manuscript."
         Mistake(mistake) => screen.mistake(mistake)
         Refusal(refusal) => screen.refusal(refusal)

@@ -197,9 +197,10 @@ pub fn mistake(mistake: Mistake) -> Text {
     :unknown_name => "The names are {Character.all.map(who => who.name).join(", ")}."
     :usage(verb) => "Type: {"{verb.name} {verb.operands}".trim_end()}   ({verb.meaning})"
     :no_such_question => "No question has that number. Type questions for the list."
-    :reword_usage => "Type: reword N: WORDS   (Give scene N new words.)"
-    :back_usage => "Type: back, or back N   (Take back the last scene, or all from scene N.)"
-    :cut_usage => "Type: cut N   (Take out just scene N.)"
+    :revision_usage(:reword) => "Type: reword N: WORDS   (Give scene N new words.)"
+    :revision_usage(:back) =>
+      "Type: back, or back N   (Take back the last scene, or all from scene N.)"
+    :revision_usage(:cut) => "Type: cut N   (Take out just scene N.)"
   }
 }
 
