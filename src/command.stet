@@ -4,6 +4,7 @@ import ./cast { Character }
 import ./night { Night, NoSuchScene }
 import ./plot { Event, Question }
 import ./revision { Revision }
+import ./tale { Tale }
 
 // `words` are as they were typed, since any other refusal comes before theirs.
 pub type Command =
@@ -131,12 +132,12 @@ fn parse_event(verb: Verb, operands: [Str], questions: [Question]) -> Event {
 
 // The line that would tell a scene again, in the same words.
 pub fn line_of(night: Night, scene: Int) -> Text {
-  line = spell(night.tale.events[scene], night.tale.questions())
+  line = spell(night.tale.events[scene], night.tale)
   own = night.own_words[scene]
   if own.is_empty() { line } else { "{line}: {own}" }
 }
 
-fn spell(event: Event, questions: [Question]) -> Text {
+fn spell(event: Event, tale: Tale) -> Text {
   match event {
     :theft(a) => "theft {a.name}"
     :disguise(a) => "disguise {a.name}"
@@ -154,7 +155,7 @@ fn spell(event: Event, questions: [Question]) -> Text {
     :spurn(a, b) => "spurn {a.name} {b.name}"
     :forgive(a, b) => "forgive {a.name} {b.name}"
     :clue(a) => "clue {a.name}"
-    :remind(question) => "remind {1 + (questions.find(question) else panic("it was raised"))}"
+    :remind(question) => "remind {tale.number_of(question)}"
     :stall => "stall"
   }
 }

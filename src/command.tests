@@ -1,5 +1,4 @@
 import ./samples { all_events, all_questions, attempts_at, random_tale }
-import ./tale { Tale }
 
 test "case and spacing don't matter" {
   expect parse("  Rescue\tROOK  nell ", []) == :tell(:rescue(:rook, :nell), "")
@@ -73,7 +72,7 @@ test "every event is spelled as a line that's read as that event" (seed: u16) {
   tale = random_tale(seed, 12)
   questions = tale.questions()
   for event in all_events(tale) {
-    line = spell(event, questions)
+    line = spell(event, tale)
     expect parse(line, questions) == :tell(event, "")
     expect line == line.lower_ascii().words().list().join(" ")
   }

@@ -174,12 +174,12 @@ fn mood(listener: Listener, tale: Tale) -> Text {
   if not listener.is_awake() { return "asleep" }
   question = listener.hook() else return "has nothing to wait for"
   if not tale.is_open(question) {
-    return "slept through the answer to #{number(tale, question)}"
+    return "slept through the answer to #{tale.number_of(question)}"
   }
 
   left = listener.patience_left(question) else panic("a hook is on the stoker's mind")
   grip = if listener.care(question) > 1 { "hooked on" } else { "half following" }
-  "{grip} #{number(tale, question)}, and {waiting(left)}"
+  "{grip} #{tale.number_of(question)}, and {waiting(left)}"
 }
 
 fn gauge(level: Int, full: Int) -> Text { "[{"#".repeat(level)}{".".repeat(full - level)}]" }
@@ -234,11 +234,7 @@ pub fn stranded(stranded: Stranded) -> Text {
 }
 
 pub fn numbered(tale: Tale, question: Question) -> Text {
-  "#{number(tale, question)} {phrases.ask(question)}"
-}
-
-fn number(tale: Tale, question: Question) -> Int {
-  1 + (tale.questions().find(question) else panic("the question was raised"))
+  "#{tale.number_of(question)} {phrases.ask(question)}"
 }
 
 // The lines that would answer an open question now, and why each of the others has to wait.

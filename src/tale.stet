@@ -118,6 +118,11 @@ pub fn Tale.questions(self) -> List<Question> {
   questions
 }
 
+// The number by which the player knows a question that was raised.
+pub fn Tale.number_of(self, question: Question) -> Int {
+  1 + (@questions().find(question) else panic("the question was raised"))
+}
+
 pub fn Tale.loose_ends(self) -> List<Question> {
   claim every question: Question { result.has(question) == is_unanswered(@events, question) }
   claim has_no_repeats(result)
