@@ -160,24 +160,28 @@ fn spell(event: Event, tale: Tale) -> Text {
   }
 }
 
-// The usual lines that answer a question. WHO stands for a name of the player's choice.
-pub fn ways_to_answer(question: Question) -> List<Text> {
+// A line that answers a question, and the event that it tells. If it has WHO, for a name of the
+// player's choice, it has an event for each of the cast.
+pub data Way { line: Text, events: List<Event> }
+
+// The usual ways to answer a question.
+pub fn ways_to_answer(question: Question, tale: Tale) -> List<Way> {
   match question {
-    :thief(victim) => ["arrest WHO {victim.name}"]
-    :stranger(followed) => ["unmask WHO {followed.name}"]
-    :survival(who, _) => ["rescue WHO {who.name}", "escape {who.name}", "death {who.name}"]
-    :loyalty(a, b) => ["rescue {a.name} {b.name}", "betray {a.name} {b.name}"]
-    :courtship(a, b) => ["wed {a.name} {b.name}", "spurn {b.name} {a.name}"]
-    :grudge(a, b) => ["revenge {a.name} {b.name}", "forgive {a.name} {b.name}"]
+    :thief(victim) => [by_anyone("arrest WHO {victim.name}", who => :arrest(who, victim))]
+    :stranger(followed) => [by_anyone("unmask WHO {followed.name}", who => :unmask(who, followed))]
+    :survival(a, _) => [
+      by_anyone("rescue WHO {a.name}", who => :rescue(who, a)),
+      by_event(:escape(a), tale),
+      by_event(:death(a), tale),
+    ]
+    :loyalty(a, b) => [by_event(:rescue(a, b), tale), by_event(:betray(a, b), tale)]
+    :courtship(a, b) => [by_event(:wed(a, b), tale), by_event(:spurn(b, a), tale)]
+    :grudge(a, b) => [by_event(:revenge(a, b), tale), by_event(:forgive(a, b), tale)]
   }
 }
 
-// Reads one of the ways to answer, once any WHO in it has been given a name.
-pub fn event_of(way: Str) -> Event {
-  command = parse_change(way.words().list(), none, []) catch _ {
-    panic("a way to answer has no mistake")
-  }
+fn by_event(event: Event, tale: Tale) -> Way { Way { line: spell(event, tale), events: [event] } }
 
-  :tell(event, _) = command else panic("a way to answer is an event")
-  event
+fn by_anyone(take line: Text, event_with: fn(Character) -> Event) -> Way {
+  Way { line, events: Character.all.map(event_with) }
 }

@@ -94,10 +94,11 @@ test "each verb makes the event of its own name, with the names in order" (verb:
 // With the proof `answer_is_never_a_repeat`, this covers every suggestion in every tale.
 test "each suggested line of each question is an answer that can't be a repeat" {
   for question in all_questions() {
-    expect not ways_to_answer(question).is_empty()
-    for line in ways_to_answer(question) {
+    ways = ways_to_answer(question, Tale.new())
+    expect not ways.is_empty()
+    for way in ways {
       for who in Character.all {
-        expect parse(line.replace("WHO", who.name), []) is :tell(event, "")
+        expect parse(way.line.replace("WHO", who.name), []) is :tell(event, "")
           and event.answers(question)
           and not (question is :loyalty(_, _) and event is :revenge(_, _))
       }
@@ -105,13 +106,21 @@ test "each suggested line of each question is an answer that can't be a repeat" 
   }
 }
 
+test "a way to answer has just the events that its line can be read as" {
+  for way in all_questions().flat_map(question => ways_to_answer(question, Tale.new())) {
+    var read = Character.all.map(who => parse(way.line.replace("WHO", who.name), []))
+    read.dedup()
+    expect read == way.events.map(event => Command.tell(event, ""))
+  }
+}
+
 test "a suggested line is never refused as asked already" (seed: u16) {
   var tale = Tale.new()
   for told in random_tale(seed, 24).events {
     _ = tale.tell(told)
-    for line in tale.loose_ends().flat_map(question => ways_to_answer(question)) {
+    for way in tale.loose_ends().flat_map(question => ways_to_answer(question, tale)) {
       for who in Character.all {
-        expect parse(line.replace("WHO", who.name), []) is :tell(event, "")
+        expect parse(way.line.replace("WHO", who.name), []) is :tell(event, "")
           and tale.refusal(event) is not some(:already_asked(_))
       }
     }

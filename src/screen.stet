@@ -1,6 +1,6 @@
 // What the player sees during the night.
 import ./cast { Character }
-import ./command { Mistake, Verb }
+import ./command { Mistake, Verb, Way }
 import ./listener { Listener, max_alertness }
 import ./narrator
 import ./night { Night, Stranded, max_steam, scenes_until_dawn }
@@ -240,20 +240,23 @@ pub fn numbered(tale: Tale, question: Question) -> Text {
 // The lines that would answer an open question now, and why each of the others has to wait.
 fn add_ways(edit page: Page, night: Night, question: Question) {
   if night.is_over() { return }
-  tale = night.tale
-  lines = command.ways_to_answer(question)
-  ready = lines.filter(line => obstacle(tale, line) is none)
-  if not ready.is_empty() { page.line("  To answer: {ready.join(" | ")}") }
-  for line in lines {
-    if obstacle(tale, line) is some(reason) { page.line("  Not now: {line} ({reason})") }
+  var ready = List<Text>(), withheld = List<Text>()
+  for way in command.ways_to_answer(question, night.tale) {
+    if obstacle(night.tale, way) is some(reason) {
+      withheld.push("  Not now: {way.line} ({reason})")
+    } else {
+      ready.push(way.line)
+    }
   }
+
+  if not ready.is_empty() { page.line("  To answer: {ready.join(" | ")}") }
+  for line in withheld { page.line(line) }
 }
 
 // Why a suggested line would be refused, or none if it can be told.
-fn obstacle(tale: Tale, line: Str) -> Text? {
-  if not line.contains("WHO") { return refusal(try tale.refusal(command.event_of(line))) }
-  events = Character.all.map(who => command.event_of(line.replace("WHO", who.name)))
-  if events.any(event => tale.refusal(event) is none) { return none }
+fn obstacle(tale: Tale, way: Way) -> Text? {
+  if way.events is [event] { return refusal(try tale.refusal(event)) }
+  if way.events.any(event => tale.refusal(event) is none) { return none }
   "Everyone who could be WHO is dead or in danger."
 }
 

@@ -112,7 +112,7 @@ fn try_suggestions(tale: Tale, question: Question, page: Page, heading: Str) {
   }
 
   // Each way to answer is shown once, in the usual order.
-  ways = command.ways_to_answer(question)
+  ways = command.ways_to_answer(question, tale).map(way => way.line)
   expect offered.join("|") == ways.filter(line => not withheld.has(line)).join("|")
   expect withheld.join("|") == ways.filter(line => not offered.has(line)).join("|")
 }
