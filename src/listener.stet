@@ -33,7 +33,27 @@ pub type Listener {
   }
 
 // A question that the stoker believes is open. If they slept through its answer, it isn't.
-data Wonder { question: Question, first_heard: Int, fades_at: Int, was_freshened: Bool = false }
+data Wonder {
+  question: Question,
+  first_heard: Int,
+  fades_at: Int,  // The last scene that can answer it in time.
+  was_freshened: Bool = false,
+}
+
+// Either side of a scene. Between scenes, it's before the one that will be told next.
+type Time = before(scene: Int) | after(scene: Int)
+
+// How many more scenes can answer it in time.
+fn Wonder.patience_left(self, time: Time) -> Int {
+  next_scene = match time {
+    :before(scene) => scene
+    :after(scene) => scene + 1
+  }
+
+  max(@fades_at + 1 - next_scene, 0)
+}
+
+fn Wonder.is_given_up(self, time: Time) -> Bool { @patience_left(time) == 0 }
 
 pub data Entry {
   heard: Event?,  // This is none for a scene that they slept through.
@@ -138,13 +158,15 @@ pub fn Listener.care(self, question: Question) -> Int { care(@taste, question) }
 
 // The questions that they haven't given up on.
 pub fn Listener.followed(self) -> List<Question> {
-  @wonders.filter(wonder => @diary.size <= wonder.fades_at).map(wonder => wonder.question)
+  @wonders
+    .filter(wonder => not wonder.is_given_up(:before(@diary.size)))
+    .map(wonder => wonder.question)
 }
 
 // How many more scenes can answer the question in time, or none if it isn't on the stoker's mind.
 pub fn Listener.patience_left(self, question: Question) -> Int? {
   wonder = try @wonders.first_where(wonder => wonder.question == question)
-  max(wonder.fades_at + 1 - @diary.size, 0)
+  wonder.patience_left(:before(@diary.size))
 }
 
 // The followed question that they care about most.
@@ -169,6 +191,8 @@ fn Listener.payoffs(self, event: Event, closed: [Question]) -> List<Payoff> {
 // What the stoker would get if the event closed the question, or none if they never heard it asked.
 fn Listener.payoff(self, question: Question, event: Event) -> Payoff? {
   claim (result is not none) == @wonders_about(question)
+
+  // This says when they've given up apart from `is_given_up`, so that a slip there would show.
   claim if result is some(paid)
       and @wonders.first_where(each => each.question == question) is some(asked) {
     paid.question == question
@@ -185,7 +209,7 @@ fn Listener.payoff(self, question: Question, event: Event) -> Payoff? {
   wonder = try @wonders.first_where(wonder => wonder.question == question)
   waited = @diary.size - wonder.first_heard
   made = @guess(question)
-  verdict: Verdict = if @diary.size > wonder.fades_at {
+  verdict: Verdict = if wonder.is_given_up(:before(@diary.size)) {
     :too_late
   } else if waited < 2 {
     :too_soon
@@ -274,10 +298,12 @@ pub fn Listener.listen(edit self, event: Event, raised: Question?, closed: [Ques
   }
 
   for wonder in @wonders {
-    if wonder.fades_at == scene { reactions.push(:gives_up(wonder.question)) }
+    if not wonder.is_given_up(:before(scene)) and wonder.is_given_up(:after(scene)) {
+      reactions.push(:gives_up(wonder.question))
+    }
   }
 
-  followed = @wonders.filter(wonder => scene < wonder.fades_at)
+  followed = @wonders.filter(wonder => not wonder.is_given_up(:after(scene)))
   if followed.size > max_followed { reactions.push(:muddled) }
   if event == :stall or (followed.is_empty() and payoffs.is_empty()) { reactions.push(:bored) }
 
@@ -324,7 +350,8 @@ fn Listener.second_thoughts(self, event: Event, was_followed: [Question]) -> Lis
   claim every reaction in result { reaction.is_grounded(@diary) }
 
   heard = @heard() + [event]
-  @wonders.filter(wonder => @diary.size < wonder.fades_at).filter_map(wonder => {
+  followed = @wonders.filter(wonder => not wonder.is_given_up(:after(@diary.size)))
+  followed.filter_map(wonder => {
     question = wonder.question
     has_changed = guess.guess(@taste, heard, question)?.answer != @guess(question)?.answer
     if has_changed or not was_followed.has(question) { return Reaction.guesses_again(question) }
