@@ -55,6 +55,10 @@ fn Wonder.patience_left(self, time: Time) -> Int {
 
 fn Wonder.is_given_up(self, time: Time) -> Bool { @patience_left(time) == 0 }
 
+fn still_followed(wonders: [Wonder], time: Time) -> List<Question> {
+  wonders.filter(wonder => not wonder.is_given_up(time)).map(wonder => wonder.question)
+}
+
 pub data Entry {
   heard: Event?,  // This is none for a scene that they slept through.
   payoffs: List<Payoff> = [],
@@ -157,11 +161,7 @@ pub proof fn same_hearing_same_guess(a: Listener, b: Listener, question: Questio
 pub fn Listener.care(self, question: Question) -> Int { care(@taste, question) }
 
 // The questions that they haven't given up on.
-pub fn Listener.followed(self) -> List<Question> {
-  @wonders
-    .filter(wonder => not wonder.is_given_up(:before(@diary.size)))
-    .map(wonder => wonder.question)
-}
+pub fn Listener.followed(self) -> List<Question> { still_followed(@wonders, :before(@diary.size)) }
 
 // How many more scenes can answer the question in time, or none if it isn't on the stoker's mind.
 pub fn Listener.patience_left(self, question: Question) -> Int? {
@@ -280,13 +280,11 @@ pub fn Listener.listen(edit self, event: Event, raised: Question?, closed: [Ques
 
   scene = @diary.size
   payoffs = @payoffs(event, closed)
-  missed = closed.filter(question => not payoffs.any(payoff => payoff.question == question))
-  var reactions = missed.map(question => Reaction.missed_the_start(question))
+  var reactions = missed_starts(closed, payoffs)
+  reactions.extend(@rethink(event))
 
-  was_followed = @followed()
-  @wonders.retain(wonder => not event.answers(wonder.question))
-  @freshen(event)
-  reactions.extend(@second_thoughts(event, was_followed))
+  // The type claims that each reaction is grounded in the diary. These are, but for the missed
+  // starts, which will be once this scene is in it. Saying so here spares the prover a long search.
   prove every reaction in reactions {
     reaction.is_grounded(@diary)
       or (reaction is :missed_the_start(question) and event.answers(question))
@@ -297,19 +295,9 @@ pub fn Listener.listen(edit self, event: Event, raised: Question?, closed: [Ques
     reactions.push(:wonders(question))
   }
 
-  for wonder in @wonders {
-    if not wonder.is_given_up(:before(scene)) and wonder.is_given_up(:after(scene)) {
-      reactions.push(:gives_up(wonder.question))
-    }
-  }
-
-  followed = @wonders.filter(wonder => not wonder.is_given_up(:after(scene)))
-  if followed.size > max_followed { reactions.push(:muddled) }
-  if event == :stall or (followed.is_empty() and payoffs.is_empty()) { reactions.push(:bored) }
-
-  taste = @taste
-  suspense = followed.map(wonder => care(taste, wonder.question)).max() else 0
-  gain = suspense + payoffs.sum(payoff => payoff.thrill) - reactions.sum(cost) - weariness(scene)
+  reactions.extend(complaints(@wonders, scene, event, payoffs))
+  grip = suspense(@taste, still_followed(@wonders, :after(scene)))
+  gain = grip + payoffs.sum(payoff => payoff.thrill) - reactions.sum(cost) - weariness(scene)
   @alertness = (@alertness + gain).clamp(0, max_alertness)
   if @alertness == 0 {
     @nap_left = nap_scenes
@@ -344,15 +332,21 @@ fn Listener.news_in(self, event: Event, raised: Question?) -> Question? {
   if @wonders.any(wonder => wonder.question == question) { none } else { question }
 }
 
+// Drops the questions that the event answers, renews those that it recalls, and weighs the rest.
+fn Listener.rethink(edit self, event: Event) -> List<Reaction> {
+  was_followed = @followed()
+  @wonders.retain(wonder => not event.answers(wonder.question))
+  @freshen(event)
+  @second_thoughts(event, was_followed)
+}
+
 // What the event does to the questions that they'll go on following. They guess again if it changes
 // their mind, or renews one that they had given up on, whose guess may have changed since.
 fn Listener.second_thoughts(self, event: Event, was_followed: [Question]) -> List<Reaction> {
   claim every reaction in result { reaction.is_grounded(@diary) }
 
   heard = @heard() + [event]
-  followed = @wonders.filter(wonder => not wonder.is_given_up(:after(@diary.size)))
-  followed.filter_map(wonder => {
-    question = wonder.question
+  still_followed(@wonders, :after(@diary.size)).filter_map(question => {
     has_changed = guess.guess(@taste, heard, question)?.answer != @guess(question)?.answer
     if has_changed or not was_followed.has(question) { return Reaction.guesses_again(question) }
     if event.recalls(question) { Reaction.reconsiders(question) } else { none }
@@ -368,6 +362,37 @@ fn Listener.freshen(edit self, event: Event) {
       wonder.was_freshened = true
     }
   }
+}
+
+// For the questions that were closed without the stoker ever having heard them asked.
+fn missed_starts(closed: [Question], payoffs: [Payoff]) -> List<Reaction> {
+  missed = closed.filter(question => not payoffs.any(payoff => payoff.question == question))
+  missed.map(question => Reaction.missed_the_start(question))
+}
+
+// What wears on a stoker in a scene, given the `wonders` that it leaves them with.
+fn complaints(wonders: [Wonder], scene: Int, event: Event, payoffs: [Payoff]) -> List<Reaction> {
+  claim every reaction in result {
+    reaction is :muddled | :bored
+      or any wonder in wonders { reaction == :gives_up(wonder.question) }
+  }
+
+  var reactions = List<Reaction>()
+  for wonder in wonders {
+    if wonder.is_given_up(:after(scene)) and not wonder.is_given_up(:before(scene)) {
+      reactions.push(:gives_up(wonder.question))
+    }
+  }
+
+  followed = wonders.count(wonder => not wonder.is_given_up(:after(scene)))
+  if followed > max_followed { reactions.push(:muddled) }
+  if event == :stall or (followed == 0 and payoffs.is_empty()) { reactions.push(:bored) }
+  reactions
+}
+
+// What a scene gives a stoker for the best question that it leaves them following.
+fn suspense(taste: Taste, followed: [Question]) -> Int {
+  followed.map(question => care(taste, question)).max() else 0
 }
 
 // How much a stoker cares about a question while it's fresh, from 1 to 4.

@@ -113,8 +113,11 @@ pub fn Night.add_scene(edit self, event: Event, typed: Str) -> List<Question> {
 
 // Plays one turn, and returns the questions that it closed.
 pub fn Night.tell(edit self, event: Event, own: Words = "") -> List<Question> {
+  // The first of these is tested at run time, which stops a test that plays on past the end, since
+  // tests aren't proved. The second makes the game's own callers prove that they never do.
   require not @is_over()
   proved require not @is_over()
+
   claim fails == ((old @tale).refusal(event) is not none)
   claim if fails { identical(self, old self) }
   claim if succeeds { @tale.events == old @tale.events + [event] }
