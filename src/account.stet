@@ -4,7 +4,6 @@ import ./narrator
 import ./night { Night }
 import ./page { Page }
 import ./phrases
-import ./screen
 import ./tale { Tale, is_unanswered }
 
 // A scene that wakes a stoker up by this much has made them lean in.
@@ -43,7 +42,7 @@ pub fn excerpt(night: Night, scene: Int) -> Page {
 }
 
 fn add_ending(edit page: Page, night: Night) {
-  time = screen.clock(night.tale.events.size)
+  time = phrases.clock(night.tale.events.size)
   if night.is_won() {
     page.heading("DAWN")
     page.paragraph("Gray light comes down the ventilator, and the Halcyon steams into port.")
@@ -194,9 +193,9 @@ fn faults_in(tale: Tale, scene: Int, entry: Entry) -> List<Fault> {
 
 fn add_loose_ends(edit page: Page, tale: Tale) {
   // No false loose end is listed.
-  claim before screen.numbered(_, question) { is_unanswered(tale.events, question) }
+  claim before phrases.numbered(_, question) { is_unanswered(tale.events, question) }
 
   page.heading("Loose ends")
   if tale.loose_ends().is_empty() { page.line("None.") }
-  for question in tale.loose_ends() { page.line(screen.numbered(tale, question)) }
+  for question in tale.loose_ends() { page.line(phrases.numbered(tale, question)) }
 }

@@ -1,6 +1,7 @@
 import ./cast { Character }
 import ./plot { Event, Question }
 import ./samples { night_of }
+import ./screen
 import ./tellers { Teller, play }
 import ./transcripts { unwrapped }
 
@@ -182,7 +183,7 @@ test "a guess is scored just if its stoker heard the answer, and it was on show 
       for at, listener in night.listeners {
         if not was_awake[at] { continue }
         for question in closed {
-          heading = screen.numbered(night.tale, question)
+          heading = phrases.numbered(night.tale, question)
           shown = guess_shown(listing, heading, listener.taste.stoker.title) else continue
           settled[at] += 1
           if screen.scene(night, closed).text().contains("Answered {heading} {shown}") {

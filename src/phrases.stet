@@ -1,7 +1,8 @@
-// How the game and the stokers refer to questions, answers and events.
+// How the game and the stokers refer to questions, answers, events and the time.
 import ./cast { Character }
 import ./dangers { mishap, trap }
 import ./plot { Answer, Event, Question }
+import ./tale { Tale }
 
 pub fn ask(question: Question) -> Text {
   match question {
@@ -14,6 +15,10 @@ pub fn ask(question: Question) -> Text {
     :courtship(suitor, beloved) => "Will {suitor} marry {beloved}?"
     :grudge(wronged, traitor) => "Will {wronged} take revenge on {traitor}?"
   }
+}
+
+pub fn numbered(tale: Tale, question: Question) -> Text {
+  "#{tale.number_of(question)} {ask(question)}"
 }
 
 // The question as it's known to someone who has heard only a reminder of it. A reminder doesn't say
@@ -80,3 +85,12 @@ pub fn belonging(owner: Character) -> Text { "{owner}'s {owner.treasure}" }
 
 // Takes the wordings in turn, so that the same number always gets the same one.
 pub fn pick(number: Int, wordings: [Text]) -> Text { wordings[number % wordings.size] }
+
+// The time at which a scene begins.
+pub fn clock(scene: Int) -> Text {
+  minutes = 22 * 60 + 20 * scene
+  hour = minutes / 60 % 24
+  "{(hour + 11) % 12 + 1}:{(minutes % 60).zero_pad(2)} {if hour < 12 { "am" } else { "pm" }}"
+}
+
+expect [0, 5, 6, 24].map(scene => clock(scene)) == ["10:00 pm", "11:40 pm", "12:00 am", "6:00 am"]

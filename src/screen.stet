@@ -85,7 +85,7 @@ pub fn questions(night: Night) -> Page {
   var page = Page.new()
   if night.tale.loose_ends().is_empty() { page.line("No question is open.") }
   for question in night.tale.loose_ends() {
-    page.line(numbered(night.tale, question))
+    page.line(phrases.numbered(night.tale, question))
     add_ways(edit page, night, question)
     for listener in night.listeners {
       page.line("  {listener.taste.stoker.title.pad_end(6)}{standing(listener, question)}")
@@ -122,11 +122,11 @@ pub fn scene(night: Night, closed: [Question]) -> Page {
   if not closed.is_empty() or raised is not none { page.line() }
   for question in closed {
     answer = event.answer_to(question) else panic("a question is closed by its answer")
-    page.line("Answered {numbered(tale, question)} {phrases.state(answer)}")
+    page.line("Answered {phrases.numbered(tale, question)} {phrases.state(answer)}")
   }
 
   if raised is some(question) {
-    page.line("Raised {numbered(tale, question)}")
+    page.line("Raised {phrases.numbered(tale, question)}")
     add_ways(edit page, night, question)
   }
 
@@ -157,7 +157,7 @@ pub fn status(night: Night) -> Page {
   scene = night.tale.events.size
   var page = Page.new()
   page.heading(
-    "{clock(scene)}, scene {scene + 1} of {scenes_until_dawn}. Steam {gauge(night.steam, max_steam)}"
+    "{phrases.clock(scene)}, scene {scene + 1} of {scenes_until_dawn}. Steam {gauge(night.steam, max_steam)}"
   )
   for listener in night.listeners {
     name = "{listener.taste.stoker} ({listener.taste.favorite})"
@@ -165,7 +165,10 @@ pub fn status(night: Night) -> Page {
     page.line("{name.pad_end(13)}{bar} {mood(listener, night.tale)}")
   }
 
-  for question in night.tale.loose_ends() { page.line("  {numbered(night.tale, question)}") }
+  for question in night.tale.loose_ends() {
+    page.line("  {phrases.numbered(night.tale, question)}")
+  }
+
   page.line("What happens next?")
   page
 }
@@ -183,13 +186,6 @@ fn mood(listener: Listener, tale: Tale) -> Text {
 }
 
 fn gauge(level: Int, full: Int) -> Text { "[{"#".repeat(level)}{".".repeat(full - level)}]" }
-
-// The time at which a scene begins.
-pub fn clock(scene: Int) -> Text {
-  minutes = 22 * 60 + 20 * scene
-  hour = minutes / 60 % 24
-  "{(hour + 11) % 12 + 1}:{(minutes % 60).zero_pad(2)} {if hour < 12 { "am" } else { "pm" }}"
-}
 
 pub fn mistake(mistake: Mistake) -> Text {
   match mistake {
@@ -233,10 +229,6 @@ pub fn stranded(stranded: Stranded) -> Text {
   }
 }
 
-pub fn numbered(tale: Tale, question: Question) -> Text {
-  "#{tale.number_of(question)} {phrases.ask(question)}"
-}
-
 // The lines that would answer an open question now, and why each of the others has to wait.
 fn add_ways(edit page: Page, night: Night, question: Question) {
   if night.is_over() { return }
@@ -259,5 +251,3 @@ fn obstacle(tale: Tale, way: Way) -> Text? {
   if way.events.any(event => tale.refusal(event) is none) { return none }
   "Everyone who could be WHO is dead or in danger."
 }
-
-expect [0, 5, 6, 24].map(scene => clock(scene)) == ["10:00 pm", "11:40 pm", "12:00 am", "6:00 am"]

@@ -134,12 +134,17 @@ test "a line that's offered is accepted, and any other is refused for the reason
 
       tale = night.tale
       if tale.raised_in(at) is some(question) {
-        try_suggestions(tale, question, scene(night, closed), "Raised {numbered(tale, question)}")
+        try_suggestions(
+          tale,
+          question,
+          scene(night, closed),
+          "Raised {phrases.numbered(tale, question)}",
+        )
       }
 
       listed = questions(night)
       for question in tale.loose_ends() {
-        try_suggestions(tale, question, listed, numbered(tale, question))
+        try_suggestions(tale, question, listed, phrases.numbered(tale, question))
       }
     }
   }
