@@ -4,15 +4,14 @@ import cli
 import io
 import system
 import ./account
-import ./command { Mistake }
+import ./command
 import ./keeper { Keeper }
 import ./manuscript { BadLine }
 import ./night { Night, NoSuchScene, Stranded, TooLate }
 import ./page { Page }
+import ./refusals { Refused }
 import ./revision { Revision }
 import ./screen
-import ./tale { Refusal }
-import ./words { Unfit }
 
 // Tell a night-long serial to a boiler room crew. Type help once it has started.
 data Options {
@@ -137,14 +136,12 @@ fn play(edit night: Night, edit keeper: Keeper) {
   var input = io.stdin()
   loop {
     line = input.read_line() else return
-    goes_on = obey(edit night, edit keeper, line) catch e {
+    goes_on = refusals.in_words(() => obey(edit night, edit keeper, line)) catch e {
       Console.print(match e {
-        Mistake(mistake) => screen.mistake(mistake)
-        Refusal(refusal) => screen.refusal(refusal)
-        Unfit(_) => screen.unfit_words
-        NoSuchScene(_) => screen.no_such_scene
-        Stranded(stranded) => screen.stranded(stranded)
-        TooLate(_) => screen.night_is_over
+        Refused(refused) => refused.reason
+        NoSuchScene(_) => refusals.no_such_scene
+        Stranded(stranded) => refusals.stranded(stranded)
+        TooLate(_) => refusals.night_is_over
         io.Error(error) => fail error
       })
 

@@ -1,9 +1,7 @@
 // A night as text that the player can read and edit: its number, and then a line for each scene.
 import ./command { Mistake }
 import ./night { Night, NoSuchScene, TooLate }
-import ./screen
-import ./tale { Refusal }
-import ./words { Unfit }
+import ./refusals { Refused }
 
 // `number` counts from 1, and includes blank lines.
 pub data BadLine { number: Int, reason: Text }
@@ -26,13 +24,10 @@ pub fn read(contents: [u8]) -> Night? {
 
   var night = Night.new(seed)
   for at in first + 1..lines.size {
-    add_line(edit night, lines[at]) catch e {
+    refusals.in_words(() => add_line(edit night, lines[at])) catch e {
       reason = match e {
-        NotAnEvent(_) | NoSuchScene(_) | Mistake(:revision_usage(_)) =>
-          "Only events belong in a manuscript."
-        Mistake(mistake) => screen.mistake(mistake)
-        Refusal(refusal) => screen.refusal(refusal)
-        Unfit(_) => screen.unfit_words
+        NotAnEvent(_) | NoSuchScene(_) => "Only events belong in a manuscript."
+        Refused(refused) => refused.reason
         TooLate(_) => "The night is over."
       }
 
@@ -50,7 +45,11 @@ fn seed_in(line: [u8]) -> Int? {
 }
 
 fn add_line(edit night: Night, line: [u8]) {
-  match command.parse(line, night.tale.questions()) {
+  parsed = command.parse(line, night.tale.questions()) catch Mistake(:revision_usage(_)) {
+    fail NotAnEvent {}
+  }
+
+  match parsed {
     :tell(event, typed) => { _ = night.add_scene(event, typed) }
     :blank => {}
     else => fail NotAnEvent {}

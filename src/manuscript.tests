@@ -1,5 +1,6 @@
 import ./samples { attempts_at }
 import ./tellers { Teller, play }
+import ./words { Unfit }
 
 fn rewritten(contents: [u8]) -> Text { write(read(contents) else panic("it isn't blank")) }
 

@@ -1,15 +1,15 @@
 // What the player sees during the night.
 import ./cast { Character }
-import ./command { Mistake, Verb, Way }
+import ./command { Verb, Way }
 import ./listener { Listener, max_alertness }
 import ./narrator
-import ./night { Night, Stranded, max_steam, scenes_until_dawn }
+import ./night { Night, max_steam, scenes_until_dawn }
 import ./page { Page }
 import ./phrases
 import ./plot { Question }
+import ./refusals
 import ./revision { Revision, Span }
-import ./tale { Refusal, Tale }
-import ./words
+import ./tale { Tale }
 
 pub fn welcome(seed: Int) -> Page {
   var page = Page.new()
@@ -76,7 +76,7 @@ pub fn resumption(night: Night) -> Page {
   if not night.is_over() { return status(night) }
   var page = Page.new()
   page.line()
-  page.line(night_is_over)
+  page.line(refusals.night_is_over)
   page
 }
 
@@ -150,8 +150,6 @@ pub fn given_back(revision: Revision, earlier: Night, scenes: Span) -> Page {
   page
 }
 
-pub const night_is_over = "The night is over. You can go back, reword or quit."
-
 // The clock, the gauges and the open questions, shown before each turn.
 pub fn status(night: Night) -> Page {
   scene = night.tale.events.size
@@ -187,48 +185,6 @@ fn mood(listener: Listener, tale: Tale) -> Text {
 
 fn gauge(level: Int, full: Int) -> Text { "[{"#".repeat(level)}{".".repeat(full - level)}]" }
 
-pub fn mistake(mistake: Mistake) -> Text {
-  match mistake {
-    :unknown_verb => "That's not an event. Type help for the list."
-    :unknown_name => "The names are {Character.all.map(who => who.name).join(", ")}."
-    :usage(verb) => "Type: {"{verb.name} {verb.operands}".trim_end()}   ({verb.meaning})"
-    :no_such_question => "No question has that number. Type questions for the list."
-    :revision_usage(:reword) => "Type: reword N: WORDS   (Give scene N new words.)"
-    :revision_usage(:back) =>
-      "Type: back, or back N   (Take back the last scene, or all from scene N.)"
-    :revision_usage(:cut) => "Type: cut N   (Take out just scene N.)"
-  }
-}
-
-pub const no_such_scene = "No such scene has been told."
-
-pub const unfit_words =
-  "A scene takes up to {words.max_characters.with_commas()} characters, and no control characters."
-
-pub fn refusal(refusal: Refusal) -> Text {
-  match refusal {
-    :same_person => "That takes two different people."
-    :dead(who) => "{who} is dead."
-    :in_danger(who) => "{who} is in danger. Settle that first."
-    :safe(who) => "{who} isn't in any danger."
-    :married(who) => "{who} has married, and nobody in this tale marries twice."
-    :spurned(beloved, suitor) => "{beloved} told {suitor} no, and meant it."
-    :wrong_way(suitor, beloved) =>
-      "It's {suitor} who loves {beloved}, so only {beloved} can say no."
-    :no_mystery(suspect) => "There's no open mystery in which {suspect} could be a suspect."
-    :not_open(question) => "That question isn't open: {phrases.ask(question)}"
-    :already_asked(question) => "You've asked that already: {phrases.ask(question)}"
-  }
-}
-
-pub fn stranded(stranded: Stranded) -> Text {
-  match stranded {
-    :refused(scene, reason) =>
-      "Without that scene, scene {scene + 1} would be refused: {refusal(reason)}"
-    :out_of_steam(scene) => "Without that scene, the steam would run out before scene {scene + 1}."
-  }
-}
-
 // The lines that would answer an open question now, and why each of the others has to wait.
 fn add_ways(edit page: Page, night: Night, question: Question) {
   if night.is_over() { return }
@@ -247,7 +203,7 @@ fn add_ways(edit page: Page, night: Night, question: Question) {
 
 // Why a suggested line would be refused, or none if it can be told.
 fn obstacle(tale: Tale, way: Way) -> Text? {
-  if way.events is [event] { return refusal(try tale.refusal(event)) }
+  if way.events is [event] { return refusals.refusal(try tale.refusal(event)) }
   if way.events.any(event => tale.refusal(event) is none) { return none }
   "Everyone who could be WHO is dead or in danger."
 }

@@ -68,7 +68,7 @@ test "a number on the screen can be typed back in" (seed: u16) {
 fn reply_to(tale: Tale, line: Str) -> Text? {
   :tell(event, "") = command.parse(line, tale.questions()) else panic("it's read as an event")
   var next = copy tale
-  _ = next.tell(event) catch e { return refusal(e) }
+  _ = next.tell(event) catch e { return refusals.refusal(e) }
   none
 }
 
@@ -160,11 +160,4 @@ test "the gauges say when a stoker is hooked on a question that's closed" (seed:
         == not night.tale.is_open(question)
     }
   }
-}
-
-test refusal {
-  :dead(:moss)           => "Moss is dead."
-  :married(:jude)        => "Jude has married, and nobody in this tale marries twice."
-  :spurned(:vera, :jude) => "Vera told Jude no, and meant it."
-  :no_mystery(:rook)     => "There's no open mystery in which Rook could be a suspect."
 }
