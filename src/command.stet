@@ -52,14 +52,18 @@ pub fn parse(line: [u8], questions: [Question]) -> Command {
   // A byte that isn't UTF-8 becomes an unprintable character, so words that have one are refused.
   text = system.decode_file_name(line)
   lowered = text.lower_ascii()
-  match lowered.words().list() {
+  parts = lowered.words().list()
+  match parts {
     [] => :blank
     ["help" | "?", ..] => :help
     ["tale"] => :tale
     ["cast"] => :cast
     ["questions"] => :questions
     ["quit"] => :quit
-    else => parse_change(lowered.cut(':').0.words().list(), text.cut(':').1, questions)
+    else => match text.cut(':').1 {
+      none => parse_change(parts, none, questions)
+      some(words) => parse_change(lowered.cut(':').0.words().list(), words, questions)
+    }
   }
 }
 

@@ -40,7 +40,8 @@ data Wonder {
   was_freshened: Bool = false,
 }
 
-// Either side of a scene. Between scenes, it's before the one that will be told next.
+// The moment at which a stoker's patience is looked at. A scene that's being heard isn't in their
+// diary yet, so `@diary.size` is that scene, or between scenes the next.
 type Time = before(scene: Int) | after(scene: Int)
 
 // How many more scenes can answer it in time.
@@ -56,7 +57,7 @@ fn Wonder.patience_left(self, time: Time) -> Int {
 fn Wonder.is_given_up(self, time: Time) -> Bool { @patience_left(time) == 0 }
 
 fn still_followed(wonders: [Wonder], time: Time) -> List<Question> {
-  wonders.filter(wonder => not wonder.is_given_up(time)).map(wonder => wonder.question)
+  wonders.filter_map(wonder => if wonder.is_given_up(time) { none } else { wonder.question })
 }
 
 pub data Entry {
@@ -192,7 +193,7 @@ fn Listener.payoffs(self, event: Event, closed: [Question]) -> List<Payoff> {
 fn Listener.payoff(self, question: Question, event: Event) -> Payoff? {
   claim (result is not none) == @wonders_about(question)
 
-  // This says when they've given up apart from `is_given_up`, so that a slip there would show.
+  // This doesn't call `is_given_up`, so that it would catch a slip there.
   claim if result is some(paid)
       and @wonders.first_where(each => each.question == question) is some(asked) {
     paid.question == question
@@ -283,8 +284,8 @@ pub fn Listener.listen(edit self, event: Event, raised: Question?, closed: [Ques
   var reactions = missed_starts(closed, payoffs)
   reactions.extend(@rethink(event))
 
-  // The type claims that each reaction is grounded in the diary. These are, but for the missed
-  // starts, which will be once this scene is in it. Saying so here spares the prover a long search.
+  // Listener claims that each reaction is grounded in the diary, which the prover can't show in one
+  // go. These are so far, except the missed starts, which will be once this scene is in the diary.
   prove every reaction in reactions {
     reaction.is_grounded(@diary)
       or (reaction is :missed_the_start(question) and event.answers(question))
@@ -296,7 +297,7 @@ pub fn Listener.listen(edit self, event: Event, raised: Question?, closed: [Ques
   }
 
   reactions.extend(complaints(@wonders, scene, event, payoffs))
-  grip = suspense(@taste, still_followed(@wonders, :after(scene)))
+  grip = suspense(@taste, @wonders, scene)
   gain = grip + payoffs.sum(payoff => payoff.thrill) - reactions.sum(cost) - weariness(scene)
   @alertness = (@alertness + gain).clamp(0, max_alertness)
   if @alertness == 0 {
@@ -391,8 +392,13 @@ fn complaints(wonders: [Wonder], scene: Int, event: Event, payoffs: [Payoff]) ->
 }
 
 // What a scene gives a stoker for the best question that it leaves them following.
-fn suspense(taste: Taste, followed: [Question]) -> Int {
-  followed.map(question => care(taste, question)).max() else 0
+fn suspense(taste: Taste, wonders: [Wonder], scene: Int) -> Int {
+  var best = 0
+  for wonder in wonders {
+    if not wonder.is_given_up(:after(scene)) { best = max(best, care(taste, wonder.question)) }
+  }
+
+  best
 }
 
 // How much a stoker cares about a question while it's fresh, from 1 to 4.
