@@ -42,7 +42,7 @@
 - At 0 alertness a stoker sleeps through three scenes, and wakes at 8. A reminder tells them of a question that they slept through.
 
 ### What the stokers guess and say
-- A clue counts only in the mysteries that the stoker had already heard of. Every betrayal that they hear counts, even a second one.
+- A clue counts only in the mysteries that the stoker had already heard of. Every betrayal that they hear counts, even a second one. They never suspect someone whose death they heard.
 - A stoker says aloud only the most pressing thing on their mind, and may keep a first guess to themselves. But they always say so when they change their guess at a question that they follow, and they guess again when one that they had given up on is renewed.
 - A misled stoker always shouts, even in mourning a favorite or just before nodding off.
 - A stoker claims to have said, called or bet on an answer only if their last spoken guess at that question, or agreement with one, was that answer. Otherwise they cheer in words that claim only to have thought it. If a scene answers several questions, the cheer is for a twist, or else for the one that paid them most.
@@ -72,7 +72,7 @@
 - A `reword`, a `back` or a `cut` that's mistyped, as in `reword 1 Rain.` with no colon, is told how to type it.
 
 ### The manuscript
-- A save writes each event in lower case with single spaces, and then `: WORDS` if its scene has mine.
+- After `night N`, a save writes a line for each scene: the event in lower case with single spaces, and `: WORDS` if it has mine.
 - A FILE that's missing, or has only blank lines, starts a new night and is written at once. Opening any other doesn't rewrite it. Each change writes all of it afresh, so blank lines and my own spacing last only until then.
 - Lines are read as if typed, `night N` included. Blank lines, Windows line ends and a byte-order mark are allowed, and blank lines count toward a bad line's number.
 - The first bad line gets `stokers: FILE line N: REASON`. REASON is what typing it would get, or "The night is over." for an event that comes too late. But a command that isn't an event gets "Only events belong in a manuscript.", and so does a `back`, `cut` or `reword` that's mistyped. A bad line is reported before a `--seed` that differs.
